@@ -1,0 +1,71 @@
+// A floor with its obstacles, and the rules for where a robot may stand, drive and turn on it.
+import ./circle { Circle }
+import ./geometry { Point, Rect }
+import ./rect_index { RectIndex, z_order }
+import ./robot { Footprint, Heading, Pose }
+
+// The barriers are the obstacles and the floor's four edges, so walls need no rules of their own.
+pub type Room { pub readonly floor: Rect, pub readonly barriers: RectIndex }
+  claim every wall in walls(@floor) { @barriers.rects.has(wall) }
+
+pub fn walls(floor: Rect) -> [Rect; 4] {
+  [
+    Rect { ..floor, east: floor.west },
+    Rect { ..floor, north: floor.south },
+    Rect { ..floor, west: floor.east },
+    Rect { ..floor, south: floor.north },
+  ]
+}
+
+pub fn Room.new(floor: Rect, obstacles: [Rect]) -> Room {
+  claim result.floor == floor
+  claim every rect: Rect {
+    result.barriers.rects.has(rect) == (obstacles.has(rect) or walls(floor).has(rect))
+  }
+
+  var barriers = copy obstacles
+  barriers.extend(walls(floor))
+  barriers.sort_by_int(z_order)
+  Room { floor, barriers: RectIndex.new(barriers) }
+}
+
+pub spec fn Room.may_stand(self, footprint: Footprint, pose: Pose) -> Bool {
+  @floor.has(pose.at) and every barrier in @barriers.rects { not footprint.touches(pose, barrier) }
+}
+
+pub spec fn Room.may_turn(self, circle: Circle, at: Point) -> Bool {
+  @floor.has(at) and every barrier in @barriers.rects { not circle.touches(at, barrier) }
+}
+
+// A robot that may stand somewhere is wholly on the floor, and not only its pivot.
+pub proof fn stays_on_the_floor(room: Room, footprint: Footprint, pose: Pose, point: Point) {
+  require room.may_stand(footprint, pose)
+  require footprint.covers(pose.heading, point.x - pose.at.x, point.y - pose.at.y)
+  claim room.floor.west < point.x < room.floor.east
+  claim room.floor.south < point.y < room.floor.north
+}
+
+// Whether the robot may stand with its pivot at every point of `path`.
+pub fn Room.is_clear_along(self, footprint: Footprint, heading: Heading, path: Rect) -> Bool {
+  claim if result {
+    every at: Point {
+      if path.has(at) { @may_stand(footprint, Pose { at, heading }) }
+    }
+  }
+
+  @floor.encloses(path) and @barriers.meeting(footprint.swept_area(heading, path)).is_empty()
+}
+
+pub fn Room.can_stand(self, footprint: Footprint, pose: Pose) -> Bool {
+  claim result == @may_stand(footprint, pose)
+
+  @is_clear_along(footprint, pose.heading, Rect.spanning(pose.at, pose.at))
+}
+
+pub fn Room.can_turn(self, circle: Circle, at: Point) -> Bool {
+  claim result == @may_turn(circle, at)
+
+  if not @floor.has(at) { return false }
+  nearby = @barriers.meeting(circle.bounds(Rect.spanning(at, at)))
+  not nearby.any(i => circle.meets(at, @barriers.rects[i]))
+}
