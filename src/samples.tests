@@ -1,5 +1,7 @@
 // Small values for tests, so that generated shapes often touch and overlap.
 import ./geometry { Point, Rect }
+import ./robot { Footprint }
+import ./room { Room }
 
 pub type Small = Int where 0 <= it <= 15
 pub type Thin = Int where 0 <= it <= 6
@@ -19,4 +21,16 @@ pub fn points_of(area: Rect) -> List<Point> {
   }
 
   points
+}
+
+pub type Short = Int where 0 <= it <= 3
+
+pub data SmallFootprint { front: Short, back: Short, left: Short, right: Short }
+
+pub fn SmallFootprint.footprint(self) -> Footprint {
+  Footprint { front: @front, back: @back, left: @left, right: @right }
+}
+
+pub fn small_room(obstacles: [SmallRect]) -> Room {
+  Room.new(rect(-4, -4, 20, 20), obstacles.map(obstacle => obstacle.rect()))
 }

@@ -1,0 +1,59 @@
+// Cuts the floor into the rectangles where the pivot may be, for each heading.
+import ./geometry { Point, Rect }
+import ./robot { Footprint, Heading, Pose }
+import ./room { Room }
+
+pub data FreeArea { rect: Rect, heading: Heading }
+
+pub fn FreeArea.has(self, pose: Pose) -> Bool { @heading == pose.heading and @rect.has(pose.at) }
+
+pub fn free_areas(room: Room, footprint: Footprint) -> List<FreeArea> {
+  claim every pose: Pose {
+    if room.may_stand(footprint, pose) {
+      any area in result { area.has(pose) }
+    }
+  }
+
+  facing(room, footprint, :east)
+    + facing(room, footprint, :north)
+    + facing(room, footprint, :west)
+    + facing(room, footprint, :south)
+}
+
+fn facing(room: Room, footprint: Footprint, heading: Heading) -> List<FreeArea> {
+  claim every at: Point {
+    if room.may_stand(footprint, Pose { at, heading }) {
+      any area in result { area.has(Pose { at, heading }) }
+    }
+  }
+
+  forbidden = room.barriers.rects.map(barrier => footprint.forbidden_area(heading, barrier))
+  uncovered(room.floor, forbidden).map(rect => FreeArea { rect, heading })
+}
+
+spec fn is_in_any(at: Point, rects: [Rect]) -> Bool {
+  any rect in rects { rect.has(at) }
+}
+
+// Rectangles that make up the part of `region` that's in none of `holes`.
+fn uncovered(region: Rect, holes: [Rect]) -> List<Rect> {
+  claim every at: Point {
+    if region.has(at) and not is_in_any(at, holes) { is_in_any(at, result) }
+  }
+
+  inside = holes.filter(hole => hole.meets(region))
+  if inside.is_empty() { return [region] }
+
+  // The barriers are sorted by place, so the middle one tends to split the rest evenly.
+  pieces = region.without(inside[inside.size / 2])
+  var rects = List<Rect>()
+  for done, piece in pieces {
+    invariant every at: Point {
+      if is_in_any(at, pieces[..done]) and not is_in_any(at, inside) { is_in_any(at, rects) }
+    }
+
+    rects.append(uncovered(piece, inside))
+  }
+
+  rects
+}
