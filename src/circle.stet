@@ -60,6 +60,44 @@ pub fn Circle.bounds(self, centers: Rect) -> Rect {
   centers.grown(radius, radius)
 }
 
+// Given one center from which the circle touches the obstacle, returns a rectangle of such centers.
+// They all make up a rounded rectangle, and this is the part that reaches farthest on `center`'s
+// side.
+pub fn Circle.blocked_around(self, center: Point, obstacle: Rect) -> Rect {
+  proved require @touches(center, obstacle)
+  claim result.has(center)
+  claim every other: Point {
+    if result.has(other) { @touches(other, obstacle) }
+  }
+
+  (dx, dy) = gaps(center, obstacle)
+  prove length_squared(dx, dy) <= @radius_squared
+  (x_reach, y_reach) = if dx >= dy { (@half_chord(dy), dy) } else { (dx, @half_chord(dx)) }
+  prove length_squared(x_reach, y_reach) <= @radius_squared
+  prove every other: Point {
+    if obstacle.grown(x_reach, y_reach).has(other) { @touches(other, obstacle) }
+  } by {
+    shorter_sides(
+      offset(other.x, obstacle.west, obstacle.east),
+      offset(other.y, obstacle.south, obstacle.north),
+      x_reach,
+      y_reach,
+    )
+  }
+
+  obstacle.grown(x_reach, y_reach)
+}
+
+// How far the circle reaches to each side along a line that's `distance` from its center.
+fn Circle.half_chord(self, distance: Int) -> Int {
+  claim length_squared(result, distance) <= @radius_squared
+  claim every along: Int {
+    if length_squared(along, distance) <= @radius_squared { along <= result }
+  }
+
+  (@radius_squared - distance * distance).isqrt()
+}
+
 // Whatever its angle, a footprint that turns inside a clear circle touches no point of the
 // obstacle. Turning keeps a part's distance from the pivot, so it's enough that every point of the
 // obstacle is farther away than every part. Both are measured in 1/scale mm, to cover fractions of

@@ -34,7 +34,7 @@ pub spec fn Room.may_stand(self, footprint: Footprint, pose: Pose) -> Bool {
 }
 
 pub spec fn Room.may_turn(self, circle: Circle, at: Point) -> Bool {
-  @floor.has(at) and every barrier in @barriers.rects { not circle.touches(at, barrier) }
+  every barrier in @barriers.rects { not circle.touches(at, barrier) }
 }
 
 // A robot that may stand somewhere is wholly on the floor, and not only its pivot.
@@ -65,7 +65,6 @@ pub fn Room.can_stand(self, footprint: Footprint, pose: Pose) -> Bool {
 pub fn Room.can_turn(self, circle: Circle, at: Point) -> Bool {
   claim result == @may_turn(circle, at)
 
-  if not @floor.has(at) { return false }
   nearby = @barriers.meeting(circle.bounds(Rect.spanning(at, at)))
   not nearby.any(i => circle.meets(at, @barriers.rects[i]))
 }

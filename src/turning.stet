@@ -1,0 +1,64 @@
+// Looks for a place to turn. It rules out every point of a region before it gives up, because a
+// search that only sampled points could find one more after an obstacle was added.
+import ./circle { Circle }
+import ./geometry { Point, Rect }
+import ./room { Room }
+
+// A point of `region` where the whole circle is clear. It's near `wanted`, but may not be the
+// nearest.
+pub fn turning_spot(room: Room, circle: Circle, region: Rect, wanted: Point) -> Point? {
+  claim if result is none {
+    every at: Point {
+      if region.has(at) { not room.may_turn(circle, at) }
+    }
+  }
+
+  nearest = region.nearest_to(wanted)
+  if room.can_turn(circle, nearest) { return nearest }
+
+  nearby = room.barriers.meeting(circle.bounds(region)).map(i => room.barriers.rects[i])
+  spot = try clear_center(circle, nearby, region, nearest)
+  moved_toward(room, circle, spot, nearest)
+}
+
+spec fn is_blocked(circle: Circle, at: Point, barriers: [Rect]) -> Bool {
+  any barrier in barriers { circle.touches(at, barrier) }
+}
+
+// Tries the middle of the region. If a barrier blocks that, it cuts out what else the barrier
+// blocks and tries the rest. Each cut halves a side, so the recursion is never more than about 60
+// deep.
+fn clear_center(circle: Circle, barriers: [Rect], region: Rect, wanted: Point) -> Point? {
+  claim if result is none {
+    every at: Point {
+      if region.has(at) { is_blocked(circle, at, barriers) }
+    }
+  }
+
+  middle = region.center()
+  bounds = circle.bounds(region)
+  nearby = barriers.filter(barrier => barrier.meets(bounds))
+  blocker = nearby.first_where(barrier => circle.meets(middle, barrier)) else return middle
+
+  pieces = region.without(circle.blocked_around(middle, blocker))
+    .sorted_by(piece => piece.nearest_to(wanted).distance_to(wanted))
+  for done, piece in pieces {
+    invariant every at: Point {
+      if pieces[..done].any(tried => tried.has(at)) { is_blocked(circle, at, barriers) }
+    }
+
+    if clear_center(circle, nearby, piece, wanted) is some(spot) { return spot }
+  }
+
+  none
+}
+
+// Bisects between a clear point and a blocked one, to save the robot a needless trip.
+fn moved_toward(room: Room, circle: Circle, spot: Point, wanted: Point) -> Point {
+  var clear = spot, blocked = wanted
+  loop {
+    middle = Rect.spanning(clear, blocked).center()
+    if middle == clear or middle == blocked { return clear }
+    if room.can_turn(circle, middle) { clear = middle } else { blocked = middle }
+  }
+}
