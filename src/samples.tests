@@ -1,6 +1,6 @@
 // Small values for tests, so that generated shapes often touch and overlap.
 import ./geometry { Point, Rect }
-import ./robot { Footprint }
+import ./robot { Footprint, Heading, Pose }
 import ./room { Room }
 
 pub type Small = Int where 0 <= it <= 15
@@ -34,3 +34,5 @@ pub fn SmallFootprint.footprint(self) -> Footprint {
 pub fn small_room(obstacles: [SmallRect]) -> Room {
   Room.new(rect(-4, -4, 20, 20), obstacles.map(obstacle => obstacle.rect()))
 }
+
+pub fn pose(x: Int, y: Int, heading: Heading) -> Pose { Pose { at: Point { x, y }, heading } }

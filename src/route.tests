@@ -1,0 +1,43 @@
+import ./samples { pose, rect }
+
+const long_load = Footprint { front: 4, back: 4, left: 1, right: 1 }
+const start = pose(5, 5, :east)
+
+fn room_with_rack() -> Room { Room.new(rect(0, 0, 40, 30), [rect(20, 0, 22, 10)]) }
+
+fn can_follow_with(rest: [Pose]) -> Bool {
+  can_follow(room_with_rack(), long_load, start, [start] + rest)
+}
+
+test "a route may go around a rack, and turn in the open" {
+  expect can_follow_with([])
+  expect can_follow_with([pose(5, 12, :east), pose(30, 12, :east), pose(30, 12, :south)])
+}
+
+test "a route may not cross a rack, cut a corner, or turn in a tight place or on the move" {
+  expect not can_follow_with([pose(30, 5, :east)])
+  expect not can_follow_with([pose(6, 6, :east)])
+  expect not can_follow_with([pose(5, 4, :east), pose(5, 4, :west)])
+  expect not can_follow_with([pose(5, 6, :north)])
+}
+
+test "a route begins at the start, where the robot has to fit" {
+  expect not can_follow(room_with_rack(), long_load, start, [])
+  expect not can_follow(room_with_rack(), long_load, start, [pose(6, 5, :east)])
+  expect not can_follow(room_with_rack(), long_load, pose(4, 5, :east), [pose(4, 5, :east)])
+}
+
+test "straightening leaves only the corners and turns that are needed" {
+  waypoints = [
+    start,
+    pose(9, 8, :east),
+    pose(14, 12, :east),
+    pose(25, 12, :east),
+    pose(30, 12, :east),
+    pose(30, 12, :south),
+    pose(30, 20, :south),
+    pose(30, 6, :south),
+  ]
+  expect straightened(room_with_rack(), long_load, waypoints)
+    == [start, pose(5, 12, :east), pose(30, 12, :east), pose(30, 12, :south), pose(30, 6, :south)]
+}
