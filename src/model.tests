@@ -1,0 +1,88 @@
+// A slow model of the spec, which moves the robot a millimeter at a time over a tiny floor. It uses
+// the program's records, but none of its functions.
+import ./geometry { Point, Rect }
+import ./robot { Footprint, Heading, Pose }
+
+pub type Model { floor: Rect, blocked: Set<Point>, parts: List<Point> }
+
+pub fn Model.new(floor: Rect, obstacles: [Rect], footprint: Footprint) -> Model {
+  var blocked = Set<Point>(), parts = List<Point>()
+  for obstacle in obstacles {
+    for x in obstacle.west..=obstacle.east {
+      for y in obstacle.south..=obstacle.north { blocked.add(Point { x, y }) }
+    }
+  }
+
+  for x in -footprint.back..=footprint.front {
+    for y in -footprint.right..=footprint.left { parts.push(Point { x, y }) }
+  }
+
+  Model { floor, blocked, parts }
+}
+
+fn Model.is_free(self, x: Int, y: Int) -> Bool {
+  @floor.west < x < @floor.east
+    and @floor.south < y < @floor.north
+    and not @blocked.has(Point { x, y })
+}
+
+pub fn Model.fits(self, pose: Pose) -> Bool {
+  @parts.all(part => {
+    var turned = part
+    for _ in 0..Int(pose.heading) { turned = Point { x: -turned.y, y: turned.x } }
+    @is_free(pose.at.x + turned.x, pose.at.y + turned.y)
+  })
+}
+
+pub fn Model.has_room_to_turn(self, at: Point) -> Bool {
+  var radius_squared = 0, radius = 0
+  for part in @parts {
+    radius_squared = max(radius_squared, part.x * part.x + part.y * part.y)
+  }
+
+  while radius * radius < radius_squared { radius += 1 }
+  for dx in -radius..=radius {
+    for dy in -radius..=radius {
+      if dx * dx + dy * dy <= radius_squared and not @is_free(at.x + dx, at.y + dy) { return false }
+    }
+  }
+
+  true
+}
+
+pub fn Model.reachable_from(self, start: Pose) -> Set<Pose> {
+  var reached = Set<Pose>(), pending: List<Pose> = [start]
+  while pending.pop() is some(pose) {
+    if reached.has(pose) or not @fits(pose) { continue }
+    reached.add(pose)
+    for (dx, dy) in [(1, 0), (-1, 0), (0, 1), (0, -1)] {
+      pending.push(Pose { ..pose, at: Point { x: pose.at.x + dx, y: pose.at.y + dy } })
+    }
+
+    if @has_room_to_turn(pose.at) {
+      for heading in Heading.all { pending.push(Pose { ..pose, heading }) }
+    }
+  }
+
+  reached
+}
+
+// Drives the route, and expects the robot to be clear at every millimeter and in every turn.
+pub fn Model.expect_clear(self, route: [Pose]) {
+  var pose = route[0]
+  expect @fits(pose)
+  for next in route[1..] {
+    if next.heading != pose.heading {
+      expect next.at == pose.at and @has_room_to_turn(pose.at)
+      pose.heading = next.heading
+      continue
+    }
+
+    expect (next.at.x == pose.at.x) != (next.at.y == pose.at.y)
+    while pose != next {
+      pose.at.x += (next.at.x - pose.at.x).sign()
+      pose.at.y += (next.at.y - pose.at.y).sign()
+      expect @fits(pose)
+    }
+  }
+}

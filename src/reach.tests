@@ -1,0 +1,72 @@
+import random
+import ./model { Model }
+import ./samples { SmallFootprint, SmallRect, points_of, pose, rect }
+
+const floor = rect(-4, -4, 20, 20)
+
+// Compares every pose on the floor with the model, and drives each route.
+fn expect_same_as_model(obstacles: [Rect], footprint: Footprint, start: Pose) {
+  model = Model.new(floor, obstacles, footprint)
+  reachable = model.reachable_from(start)
+  reach = Reach.explore(Room.new(floor, obstacles), footprint, start)
+  for at in points_of(floor) {
+    for heading in Heading.all {
+      route = reach.route_to(Goal { at, heading })
+      expect (route is not none) == reachable.has(Pose { at, heading })
+      if route is some(poses) {
+        expect poses.first() == start and poses.last() == Pose { at, heading }
+        model.expect_clear(poses)
+      }
+    }
+
+    expect (reach.route_to(Goal { at, heading: none }) is not none)
+      == Heading.all.any(heading => reachable.has(Pose { at, heading }))
+  }
+}
+
+test "reaches what the model reaches" (
+  obstacles: List<SmallRect>,
+  load: SmallFootprint,
+  heading: Heading,
+) {
+  expect_same_as_model(obstacles.map(small => small.rect()), load.footprint(), pose(0, 0, heading))
+}
+
+// Generated floors tend to be open or jammed. These have many tight gaps and few places to turn.
+test "reaches what the model reaches, among scattered posts" {
+  var rng = random.new(each(0..150))
+  footprint = Footprint {
+    front: rng.below(5),
+    back: rng.below(3),
+    left: rng.below(2),
+    right: rng.below(2),
+  }
+
+  obstacles = List.filled_by(8 + rng.below(30), _ => {
+    (x, y) = (rng.below(24) - 4, rng.below(24) - 4)
+    rect(x, y, x + rng.below(2), y + rng.below(2))
+  })
+
+  model = Model.new(floor, obstacles, footprint)
+  starts =
+    points_of(floor).map(at => Pose { at, heading: :north }).filter(start => model.fits(start))
+  expect_same_as_model(
+    obstacles,
+    footprint,
+    rng.choice(starts) else panic("the robot fits somewhere"),
+  )
+}
+
+test "areas that only meet at a corner aren't linked" {
+  dot = Footprint { front: 0, back: 0, left: 0, right: 0 }
+  diagonal = List.filled_by(25, i => rect(i - 4, i - 4, i - 4, i - 4))
+  expect_same_as_model(diagonal, dot, pose(5, 0, :east))
+}
+
+test "a long load drives out of an aisle to turn, and then back in" {
+  room = Room.new(rect(0, 0, 20_000, 6000), [rect(5000, 2200, 20_000, 6000)])
+  long_load = Footprint { front: 1200, back: 1200, left: 500, right: 500 }
+  reach = Reach.explore(room, long_load, pose(15_000, 1100, :east))
+  route = reach.route_to(Goal { at: Point { x: 15_000, y: 1100 }, heading: :west }) else []
+  expect route.size <= 6 and route.any(step => step.at.x < 5000)
+}
