@@ -1,0 +1,76 @@
+// The input file, and all that's checked as it's read.
+import json { Json }
+import ./geometry { Point, Rect }
+import ./reach { Goal }
+import ./robot { Extent, Footprint, Heading, Pose, max_millimeters }
+
+pub type Coordinate = Int where -max_millimeters <= it <= max_millimeters
+
+// A name goes into the report as it is, so it mustn't be able to forge a line there.
+pub type Name = Text where is_printable(it), "can't be blank or have control characters"
+
+// The name is only for whoever edits the file.
+pub data Block {
+  name: Text?,
+  west: Coordinate,
+  south: Coordinate,
+  east: Coordinate,
+  north: Coordinate,
+} where west <= east and south <= north, "needs west <= east and south <= north"
+
+pub data Start { x: Coordinate, y: Coordinate, heading: Heading }
+pub data Station { name: Name, x: Coordinate, y: Coordinate, heading: Heading? }
+pub data Load { name: Name, front: Extent, back: Extent, left: Extent, right: Extent }
+
+pub data Layout {
+  floor: Block,
+  obstacles: List<Block> = [],
+  start: Start,
+  stations: List<Station>,
+  loads: List<Load>,
+}
+
+Layout is Json
+
+pub type Problem = malformed(json.Error) | repeated_name(list: Text, name: Text)
+
+pub Problem is Shown {
+  fn text(self) -> Text {
+    match self {
+      :malformed(error) => "{error}"
+      :repeated_name(list, name) => "two {list} are named \"{name}\""
+    }
+  }
+}
+
+fn is_printable(name: Str) -> Bool {
+  not name.is_blank() and not name.char_list().any(char => char.is_unsafe_to_print())
+}
+
+// Unknown fields are refused, since a misspelled "obstacles" would otherwise clear the floor.
+pub fn parse(source: [u8]) -> Layout {
+  layout = json.decode_strict<Layout>(source) catch error { fail Problem.malformed(error) }
+  check_unique("stations", layout.stations.map(station => station.name))
+  check_unique("loads", layout.loads.map(load => load.name))
+  layout
+}
+
+fn check_unique(list: Str, names: [Name]) {
+  var seen = Set<Text>()
+  for name in names {
+    if seen.has(name) { fail Problem.repeated_name(list, name) }
+    seen.add(name)
+  }
+}
+
+pub fn Block.rect(self) -> Rect {
+  Rect { west: @west, south: @south, east: @east, north: @north }
+}
+
+pub fn Start.pose(self) -> Pose { Pose { at: Point { x: @x, y: @y }, heading: @heading } }
+
+pub fn Station.goal(self) -> Goal { Goal { at: Point { x: @x, y: @y }, heading: @heading } }
+
+pub fn Load.footprint(self) -> Footprint {
+  Footprint { front: @front, back: @back, left: @left, right: @right }
+}

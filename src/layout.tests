@@ -1,0 +1,48 @@
+import ./samples { pose, rect }
+
+const source = """
+  \{
+    "floor": \{"west": 0, "south": -5, "east": 90, "north": 80},
+    "obstacles": [\{"name": "post", "west": 1, "south": 2, "east": 3, "north": 4}],
+    "start": \{"x": 10, "y": 20, "heading": "north"},
+    "stations": [\{"name": "a", "x": 30, "y": 40}, \{"name": "b", "x": 5, "y": 6, "heading": "west"}],
+    "loads": [
+      \{"name": "box", "front": 7, "back": 8, "left": 9, "right": 11},
+      \{"name": "bar", "front": 0, "back": 0, "left": 0, "right": 0}
+    ]
+  }
+  """
+
+fn complaint(original: Str, replacement: Str) -> Text {
+  _ = parse(source.replace(original, replacement)) catch problem { return "{problem}" }
+  "accepted"
+}
+
+test "reads each part of a layout" {
+  layout = parse(source)
+  expect layout.floor.rect() == rect(0, -5, 90, 80)
+  expect layout.obstacles.map(block => block.rect()) == [rect(1, 2, 3, 4)]
+  expect layout.start.pose() == pose(10, 20, :north)
+  expect layout.stations.map(station => station.goal()) == [
+    Goal { at: Point { x: 30, y: 40 }, heading: none },
+    Goal { at: Point { x: 5, y: 6 }, heading: :west },
+  ]
+  expect layout.loads[0].footprint() == Footprint { front: 7, back: 8, left: 9, right: 11 }
+}
+
+test "says what's wrong with a layout" {
+  expect complaint(`"obstacles"`, `"obstacle"`)
+    == `line 3: obstacle isn't allowed here. Did you mean obstacles?`
+  expect complaint(`"east": 3`, `"east": 0`)
+    == `"obstacles[0]": needs west <= east and south <= north`
+  expect complaint(`"x": 10`, `"x": 10.5`) == `"start.x": must be a whole number`
+  expect complaint(`"x": 10`, `"x": 1000000001`) == `"start.x": must be -1000000000 to 1000000000`
+  expect complaint(`"back": 8`, `"back": -1`) == `"loads[0].back": must be 0 to 1000000000`
+  expect complaint(`"heading": "north"`, `"heading": "up"`)
+    == `"start.heading": must be east, north, west or south`
+  expect complaint(`"a"`, `"a\nb"`)
+    == `"stations[0].name": can't be blank or have control characters`
+  expect complaint(`"a"`, `" "`) == `"stations[0].name": can't be blank or have control characters`
+  expect complaint(`"a"`, `"b"`) == `two stations are named "b"`
+  expect complaint(`"bar"`, `"box"`) == `two loads are named "box"`
+}
