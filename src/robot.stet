@@ -9,6 +9,7 @@ pub type Extent = Int where 0 <= it <= max_millimeters
 // How far the robot and its load reach from the pivot, which is the point that it turns about.
 pub data Footprint { front: Extent, back: Extent, left: Extent, right: Extent }
 
+// In counterclockwise order, so the next one is always a quarter turn to the left.
 pub type Heading = east | north | west | south
 
 // Where the pivot is, and which way the front points.
