@@ -12,5 +12,8 @@
   "loads": [
     {"name": "empty", "front": 500, "back": 500, "left": 400, "right": 400},
     {"name": "pipes", "front": 1500, "back": 1000, "left": 400, "right": 400}
+  ],
+  "proposals": [
+    {"name": "pallet", "obstacles": [{"west": 8000, "south": 4000, "east": 9200, "north": 5000}]}
   ]
 }

@@ -21,6 +21,7 @@ pub data Block {
 pub data Start { x: Coordinate, y: Coordinate, heading: Heading }
 pub data Station { name: Name, x: Coordinate, y: Coordinate, heading: Heading? }
 pub data Load { name: Name, front: Extent, back: Extent, left: Extent, right: Extent }
+pub data Proposal { name: Name, obstacles: List<Block> }
 
 pub data Layout {
   floor: Block,
@@ -28,6 +29,7 @@ pub data Layout {
   start: Start,
   stations: List<Station>,
   loads: List<Load>,
+  proposals: List<Proposal> = [],
 }
 
 Layout is Json
@@ -52,6 +54,7 @@ pub fn parse(source: [u8]) -> Layout {
   layout = json.decode_strict<Layout>(source) catch error { fail Problem.malformed(error) }
   check_unique("stations", layout.stations.map(station => station.name))
   check_unique("loads", layout.loads.map(load => load.name))
+  check_unique("proposals", layout.proposals.map(proposal => proposal.name))
   layout
 }
 

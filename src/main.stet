@@ -8,7 +8,8 @@ import system
 import ./layout
 import ./report
 
-// Prints the stations that a warehouse robot can reach with each load, and example routes.
+// Prints the stations that a warehouse robot can reach with each load, example routes, and the
+// stations that proposed obstacles would cut off.
 data Options {
   file: cli.File?,  // a JSON file in millimeters, or else standard input
 }

@@ -30,10 +30,40 @@ test "says when a load doesn't fit at the start or at a station" with scenarios 
   })
 }
 
+fn example_with_bin(name: Str) -> Text {
+  bin = `"obstacles": [{"west": 9000, "south": 0, "east": 9500, "north": 1200}]`
+  example.replace(`"proposals": [`, "\"proposals\": [\{\"name\": \"{name}\", {bin}}, ")
+}
+
+test "two proposals may cut off what neither does alone" with scenarios {
+  with_tool(() => {
+    output = run_command("", input: example_with_bin("bin")).stdout
+    expect output.contains("""
+      Proposal bin:
+        Load empty: loses 0 stations
+        Load pipes: loses 0 stations
+
+      Proposal pallet:
+        Load empty: loses 0 stations
+      """)
+    expect output.ends_with("""
+      All proposals together:
+        Load empty: loses 2 stations
+          packing: cut off
+          charger: cut off
+        Load pipes: loses 1 station
+          packing: cut off
+
+      """)
+  })
+}
+
 test "each kind of mistake has its exit code" with scenarios {
   with_tool(() => {
     expect run_command("", input: example.replace("pipes", "empty"))
       == CommandResult { exit_code: 1, stderr: "reach-map: two loads are named \"empty\"\n" }
+    expect run_command("", input: example_with_bin("pallet"))
+      == CommandResult { exit_code: 1, stderr: "reach-map: two proposals are named \"pallet\"\n" }
     expect run_command("", input: "").exit_code == 1
     expect run_command("x")
       == CommandResult { exit_code: 2, stderr: "reach-map: \"x\": no such file or folder\n" }

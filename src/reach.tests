@@ -1,15 +1,13 @@
 import random
 import ./model { Model }
-import ./samples { SmallFootprint, SmallRect, points_of, pose, rect }
-
-const floor = rect(-4, -4, 20, 20)
+import ./samples { SmallFootprint, SmallRect, points_of, pose, rect, scattered_scene, small_floor }
 
 // Compares every pose on the floor with the model, and drives each route.
 fn expect_same_as_model(obstacles: [Rect], footprint: Footprint, start: Pose) {
-  model = Model.new(floor, obstacles, footprint)
+  model = Model.new(small_floor, obstacles, footprint)
   reachable = model.reachable_from(start)
-  reach = Reach.explore(Room.new(floor, obstacles), footprint, start)
-  for at in points_of(floor) {
+  reach = Reach.explore(Room.new(small_floor, obstacles), footprint, start)
+  for at in points_of(small_floor) {
     for heading in Heading.all {
       route = reach.route_to(Goal { at, heading })
       expect (route is not none) == reachable.has(Pose { at, heading })
@@ -32,29 +30,10 @@ test "reaches what the model reaches" (
   expect_same_as_model(obstacles.map(small => small.rect()), load.footprint(), pose(0, 0, heading))
 }
 
-// Generated floors tend to be open or jammed. These have many tight gaps and few places to turn.
 test "reaches what the model reaches, among scattered posts" {
   var rng = random.new(each(0..150))
-  footprint = Footprint {
-    front: rng.below(5),
-    back: rng.below(3),
-    left: rng.below(2),
-    right: rng.below(2),
-  }
-
-  obstacles = List.filled_by(8 + rng.below(30), _ => {
-    (x, y) = (rng.below(24) - 4, rng.below(24) - 4)
-    rect(x, y, x + rng.below(2), y + rng.below(2))
-  })
-
-  model = Model.new(floor, obstacles, footprint)
-  starts =
-    points_of(floor).map(at => Pose { at, heading: :north }).filter(start => model.fits(start))
-  expect_same_as_model(
-    obstacles,
-    footprint,
-    rng.choice(starts) else panic("the robot fits somewhere"),
-  )
+  scene = scattered_scene(edit rng)
+  expect_same_as_model(scene.obstacles, scene.footprint, scene.start)
 }
 
 test "areas that only meet at a corner aren't linked" {

@@ -25,8 +25,23 @@ pub fn Room.new(floor: Rect, obstacles: [Rect]) -> Room {
 
   var barriers = copy obstacles
   barriers.extend(walls(floor))
+  Room { floor, barriers: indexed(barriers) }
+}
+
+pub fn Room.with_obstacles(self, added: [Rect]) -> Room {
+  claim result.floor == @floor
+  claim every rect: Rect {
+    result.barriers.rects.has(rect) == (@barriers.rects.has(rect) or added.has(rect))
+  }
+
+  var barriers = copy @barriers.rects
+  barriers.extend(added)
+  Room { floor: @floor, barriers: indexed(barriers) }
+}
+
+fn indexed(take barriers: List<Rect>) -> RectIndex {
   barriers.sort_by_int(z_order)
-  Room { floor, barriers: RectIndex.new(barriers) }
+  RectIndex.new(barriers)
 }
 
 pub spec fn Room.may_stand(self, footprint: Footprint, pose: Pose) -> Bool {

@@ -1,5 +1,7 @@
 // Small values for tests, so that generated shapes often touch and overlap.
+import random
 import ./geometry { Point, Rect }
+import ./model { Model }
 import ./robot { Footprint, Heading, Pose }
 import ./room { Room }
 
@@ -31,8 +33,34 @@ pub fn SmallFootprint.footprint(self) -> Footprint {
   Footprint { front: @front, back: @back, left: @left, right: @right }
 }
 
+pub const small_floor = rect(-4, -4, 20, 20)
+
 pub fn small_room(obstacles: [SmallRect]) -> Room {
-  Room.new(rect(-4, -4, 20, 20), obstacles.map(obstacle => obstacle.rect()))
+  Room.new(small_floor, obstacles.map(obstacle => obstacle.rect()))
 }
 
 pub fn pose(x: Int, y: Int, heading: Heading) -> Pose { Pose { at: Point { x, y }, heading } }
+
+pub data Scene { obstacles: List<Rect>, footprint: Footprint, start: Pose }
+
+pub fn random_post(edit rng: random.Rng) -> Rect {
+  (x, y) = (rng.below(24) - 4, rng.below(24) - 4)
+  rect(x, y, x + rng.below(2), y + rng.below(2))
+}
+
+// Generated floors tend to be open or jammed. These have many tight gaps and few places to turn.
+pub fn scattered_scene(edit rng: random.Rng) -> Scene {
+  footprint = Footprint {
+    front: rng.below(5),
+    back: rng.below(3),
+    left: rng.below(2),
+    right: rng.below(2),
+  }
+
+  obstacles = List.filled_by(8 + rng.below(30), _ => random_post(edit rng))
+  model = Model.new(small_floor, obstacles, footprint)
+  starts = points_of(small_floor)
+    .map(at => Pose { at, heading: :north })
+    .filter(start => model.fits(start))
+  Scene { obstacles, footprint, start: rng.choice(starts) else panic("the robot fits somewhere") }
+}

@@ -1,0 +1,32 @@
+import random
+import ./model { Model }
+import ./samples { points_of, random_post, scattered_scene, small_floor }
+
+test "a post cuts off what the model loses, and opens nothing" {
+  var rng = random.new(each(0..100))
+  scene = scattered_scene(edit rng)
+  post = random_post(edit rng)
+  model = Model.new(small_floor, scene.obstacles + [post], scene.footprint)
+  reachable = model.reachable_from(scene.start)
+
+  room = Room.new(small_floor, scene.obstacles)
+  changed = room.with_obstacles([post])
+  before = Reach.explore(room, scene.footprint, scene.start)
+  after = Reach.explore(changed, scene.footprint, scene.start)
+  goals = points_of(small_floor).map(at => Goal { at, heading: :west })
+  trips = goals.map(goal => Trip { goal, route: before.route_to(goal) })
+
+  for i, impact in impacts(changed, scene.footprint, scene.start, trips) {
+    target = Pose { at: goals[i].at, heading: :west }
+    expect (impact is :already_unreachable) == (trips[i].route is none)
+    match impact {
+      :already_unreachable => expect after.route_to(goals[i]) is none
+      :cut_off => expect not reachable.has(target)
+      :same_route => model.expect_clear(trips[i].route else [])
+      :detour(route) => {
+        expect route.first() == scene.start and route.last() == target
+        model.expect_clear(route)
+      }
+    }
+  }
+}
