@@ -7,6 +7,10 @@ pub data FreeArea { rect: Rect, heading: Heading }
 
 pub fn FreeArea.has(self, pose: Pose) -> Bool { @heading == pose.heading and @rect.has(pose.at) }
 
+pub fn FreeArea.nearest_to(self, point: Point) -> Pose {
+  Pose { at: @rect.nearest_to(point), heading: @heading }
+}
+
 pub fn free_areas(room: Room, footprint: Footprint) -> List<FreeArea> {
   claim every pose: Pose {
     if room.may_stand(footprint, pose) {
@@ -44,8 +48,7 @@ fn uncovered(region: Rect, holes: [Rect]) -> List<Rect> {
   inside = holes.filter(hole => hole.meets(region))
   if inside.is_empty() { return [region] }
 
-  // The barriers are sorted by place, so the middle one tends to split the rest evenly.
-  pieces = region.without(inside[inside.size / 2])
+  pieces = split(region, inside)
   var rects = List<Rect>()
   for done, piece in pieces {
     invariant every at: Point {
@@ -56,4 +59,20 @@ fn uncovered(region: Rect, holes: [Rect]) -> List<Rect> {
   }
 
   rects
+}
+
+// With no more holes than this, halving a region only makes more areas.
+const few_holes = 4
+
+// Halves the region if that shares out its holes, and otherwise cuts one hole out. Cutting alone
+// would leave slivers as long as the floor, each of which overlaps many areas of other headings.
+fn split(region: Rect, holes: [Rect]) -> List<Rect> {
+  if holes.size > few_holes {
+    halves = region.halves()
+    if halves.all(half => 4 * holes.count(hole => hole.meets(half)) < 3 * holes.size) {
+      return halves
+    }
+  }
+
+  region.without(holes[holes.size / 2])
 }

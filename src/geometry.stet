@@ -91,3 +91,15 @@ pub fn Rect.without(self, hole: Rect) -> List<Rect> {
 
   pieces
 }
+
+// Cuts the rectangle across its longer side. A single point stays whole.
+pub fn Rect.halves(self) -> List<Rect> {
+  middle = @center()
+  if @east - @west > @north - @south {
+    [Rect { ..self, east: middle.x }, Rect { ..self, west: middle.x + 1 }]
+  } else if @north > @south {
+    [Rect { ..self, north: middle.y }, Rect { ..self, south: middle.y + 1 }]
+  } else {
+    [self]
+  }
+}

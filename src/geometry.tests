@@ -15,5 +15,12 @@ test "each point outside a hole is in exactly one piece" (hole: SmallRect) {
   }
 }
 
+test "each point is in exactly one half" (small: SmallRect) {
+  whole = small.rect()
+  for point in points_of(whole.grown(1, 1)) {
+    expect whole.halves().count(half => half.has(point)) == if whole.has(point) { 1 } else { 0 }
+  }
+}
+
 expect rect(0, 0, 4, 4).nearest_to(Point { x: 9, y: 2 }) == Point { x: 4, y: 2 }
 expect Point { x: -1, y: 2 }.distance_to(Point { x: 2, y: -2 }) == 7

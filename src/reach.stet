@@ -53,9 +53,14 @@ fn search(
     visit = visits[here] else panic("a queued area has a visit")
     for next in index.meeting(areas[here].rect.grown(1, 1)) {
       if is_done[next] { continue }
+
+      // Looking for a place to turn is slow, so first see whether it could give a cheaper way.
+      nearest = areas[next].nearest_to(visit.entry.at)
+      if not is_cheaper(visit.cost_to(footprint, nearest), visits[next]) { continue }
+
       entry = crossing(room, footprint, areas[here], areas[next], visit.entry.at) else continue
-      cost = visit.cost + cost_between(footprint, visit.entry, entry)
-      if visits[next] is some(known) and known.cost <= cost { continue }
+      cost = visit.cost_to(footprint, entry)
+      if not is_cheaper(cost, visits[next]) { continue }
       visits[next] = Visit { entry, cost, previous: here }
       queue.push((cost, next), (a, b) => a < b)
     }
@@ -64,12 +69,16 @@ fn search(
   visits
 }
 
+fn is_cheaper(cost: Int, than: Visit?) -> Bool {
+  if than is some(visit) { cost < visit.cost } else { true }
+}
+
 // Where a robot that's at `at` in one area can enter another, by driving over an edge that they
 // share, or by turning where they overlap.
 fn crossing(room: Room, footprint: Footprint, from: FreeArea, to: FreeArea, at: Point) -> Pose? {
   if from.heading == to.heading {
     shares_edge = from.rect.grown(1, 0).meets(to.rect) or from.rect.grown(0, 1).meets(to.rect)
-    return if shares_edge { Pose { at: to.rect.nearest_to(at), heading: to.heading } } else { none }
+    return if shares_edge { to.nearest_to(at) } else { none }
   }
 
   if not from.rect.meets(to.rect) { return none }
@@ -78,9 +87,9 @@ fn crossing(room: Room, footprint: Footprint, from: FreeArea, to: FreeArea, at: 
 }
 
 // A turn costs as much as a drive once around the footprint, so that routes don't turn for nothing.
-fn cost_between(footprint: Footprint, from: Pose, to: Pose) -> Int {
+fn Visit.cost_to(self, footprint: Footprint, to: Pose) -> Int {
   perimeter = 2 * (footprint.front + footprint.back + footprint.left + footprint.right)
-  from.at.distance_to(to.at) + if from.heading == to.heading { 0 } else { perimeter }
+  @cost + @entry.at.distance_to(to.at) + if @entry.heading == to.heading { 0 } else { perimeter }
 }
 
 // A route from the start to the goal, or none if there isn't any.
