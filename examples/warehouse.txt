@@ -1,15 +1,13 @@
 Load empty: reaches 2 of 2 stations
   packing: reachable, with room to turn there
     start at (2000, 5000) facing east
-    drive forward 3500 mm to (5500, 5000)
+    drive forward 10000 mm to (12000, 5000)
     turn to face west
-    drive backward 6500 mm to (12000, 5000)
     slide left 100 mm to (12000, 4900)
   charger: reachable, with room to turn there
     start at (2000, 5000) facing east
-    drive forward 16401 mm to (18401, 5000)
+    drive forward 17000 mm to (19000, 5000)
     turn to face north
-    slide right 599 mm to (19000, 5000)
     drive forward 3000 mm to (19000, 8000)
 
 Load pipes: reaches 1 of 2 stations
@@ -26,17 +24,14 @@ Proposal pallet:
       start at (2000, 5000) facing east
       slide right 3601 mm to (2000, 1399)
       drive forward 16501 mm to (18501, 1399)
-      slide left 3002 mm to (18501, 4401)
-      drive backward 1 mm to (18500, 4401)
+      slide left 3501 mm to (18501, 4900)
       turn to face west
-      drive forward 6500 mm to (12000, 4401)
-      slide right 499 mm to (12000, 4900)
+      drive forward 6501 mm to (12000, 4900)
     charger: still reachable, by another route
       start at (2000, 5000) facing east
       slide right 3692 mm to (2000, 1308)
-      drive forward 16410 mm to (18410, 1308)
+      drive forward 17000 mm to (19000, 1308)
       turn to face north
-      slide right 590 mm to (19000, 1308)
       drive forward 6692 mm to (19000, 8000)
   Load pipes: loses 1 station
     packing: cut off

@@ -115,8 +115,6 @@ fn Reach.waypoints(self, last: Size, end: Point) -> List<Pose> {
   var visit = @visit(last)
   while visit.previous is some(previous) {
     backward.push(visit.entry)
-    heading = @areas[previous].heading
-    if heading != visit.entry.heading { backward.push(Pose { ..visit.entry, heading }) }
     visit = @visit(previous)
   }
 

@@ -6,6 +6,7 @@ import ./layout { Block, Layout, Load }
 import ./reach { Goal, Reach }
 import ./robot { Footprint, Heading, Pose }
 import ./room { Room }
+import ./route { direction }
 
 // What one load can do before any proposal is built. It has a trip for each station.
 data Plan { load: Load, trips: List<Trip> }
@@ -106,26 +107,14 @@ fn directions(route: [Pose], indent: Str) -> Text {
 fn step_words(from: Pose, to: Pose) -> Text {
   if from.heading != to.heading { return "turn to face {to.heading.name}" }
 
-  verb = match (Int(bearing(from.at, to.at)) - Int(from.heading)).floor_mod(4) {
-    0 => "drive forward"
-    1 => "slide left"
-    2 => "drive backward"
-    else => "slide right"
+  verb = match direction(from, to.at) {
+    :forward => "drive forward"
+    :left => "slide left"
+    :backward => "drive backward"
+    :right => "slide right"
   }
 
   "{verb} {from.at.distance_to(to.at)} mm to {coordinates(to.at)}"
-}
-
-fn bearing(from: Point, to: Point) -> Heading {
-  if to.x > from.x {
-    :east
-  } else if to.x < from.x {
-    :west
-  } else if to.y > from.y {
-    :north
-  } else {
-    :south
-  }
 }
 
 fn coordinates(point: Point) -> Text { "({point.x}, {point.y})" }

@@ -2,8 +2,26 @@
 // or by a turn on the spot.
 import ./circle { Circle }
 import ./geometry { Point, Rect }
-import ./robot { Footprint, Pose }
+import ./robot { Footprint, Heading, Pose }
 import ./room { Room }
+
+// The way that a move goes, as the robot sees it. These are in counterclockwise order.
+pub table Direction | awkwardness: Int {
+  forward           | 0
+  left              | 2
+  backward          | 1
+  right             | 2
+}
+
+pub fn direction(from: Pose, to: Point) -> Direction {
+  bearing: Heading = if to.x == from.at.x {
+    if to.y > from.at.y { :north } else { :south }
+  } else {
+    if to.x > from.at.x { :east } else { :west }
+  }
+
+  Direction.all[(Int(bearing) - Int(from.heading)).floor_mod(4)]
+}
 
 pub spec fn is_between(at: Point, a: Point, b: Point) -> Bool {
   min(a.x, b.x) <= at.x <= max(a.x, b.x) and min(a.y, b.y) <= at.y <= max(a.y, b.y)
@@ -54,51 +72,81 @@ pub fn can_follow(room: Room, footprint: Footprint, start: Pose, poses: [Pose]) 
   true
 }
 
-// Makes a route from the first waypoint to the last, and skips those that it doesn't need. Each
-// waypoint has to be a turn away from the one before, or two moves at a right angle.
+// Makes a route from the first waypoint to the last, and skips those that it doesn't need. There
+// has to be one of `simple_ways` from each waypoint to the next.
 pub fn straightened(room: Room, footprint: Footprint, waypoints: [Pose]) -> List<Pose> {
-  require not waypoints.is_empty()
+  // The corners that one pass adds are waypoints for the next, which may find more shortcuts.
+  var poses = with_shortcuts(room, footprint, waypoints)
+  loop {
+    again = with_shortcuts(room, footprint, poses)
+    if again.size >= poses.size { return poses }
+    poses = again
+  }
+}
 
+fn with_shortcuts(room: Room, footprint: Footprint, waypoints: [Pose]) -> List<Pose> {
   var poses: List<Pose> = [waypoints[0]]
-  for stretch in waypoints.chunks_by(waypoint => waypoint.heading) {
-    extend(edit poses, stretch[0])
-    var at = 0
-    while at < stretch.size - 1 {
-      (corner, next) = farthest_shortcut(room, footprint, stretch, at)
-      extend(edit poses, corner)
-      extend(edit poses, stretch[next])
-      at = next
-    }
+  var at = 0
+  while at < waypoints.size - 1 {
+    (way, next) = farthest_shortcut(room, footprint, waypoints, at)
+    for pose in way { extend(edit poses, pose) }
+    at = next
   }
 
   poses
 }
 
-// Returns the corner of two moves that lead from `stretch[at]` to a later waypoint, and that one's
-// position.
-fn farthest_shortcut(room: Room, footprint: Footprint, stretch: [Pose], at: Size) -> (Pose, Size) {
-  from = stretch[at]
-  for next in reverse at + 1..stretch.size {
-    to = stretch[next]
-    for point in [Point { x: to.at.x, y: from.at.y }, Point { x: from.at.x, y: to.at.y }] {
-      corner = Pose { ..from, at: point }
-      if can_step(room, footprint, from, corner) and can_step(room, footprint, corner, to) {
-        return (corner, next)
-      }
-    }
+// Returns a simple way from `waypoints[at]` to a later waypoint, and that one's position.
+fn farthest_shortcut(
+  room: Room,
+  footprint: Footprint,
+  waypoints: [Pose],
+  at: Size,
+) -> (List<Pose>, Size) {
+  from = waypoints[at]
+  for next in reverse at + 1..waypoints.size {
+    ways = simple_ways(from, waypoints[next]).filter(way => can_follow(room, footprint, from, way))
+    if ways.min_by(way => awkwardness(way)) is some(way) { return (way, next) }
   }
 
   panic("a waypoint can be reached from the one before it")
 }
 
-// Adds a pose. Two moves along one line become one move, or none if they cancel out.
+// The ways that take at most two moves and one turn, whether or not they're clear.
+fn simple_ways(from: Pose, to: Pose) -> List<List<Pose>> {
+  var ways = List<List<Pose>>()
+  for corner in [Point { x: to.at.x, y: from.at.y }, Point { x: from.at.x, y: to.at.y }] {
+    (before_turn, after_turn) = (Pose { ..from, at: corner }, Pose { ..to, at: corner })
+    ways.push([from, before_turn, after_turn, to])
+    if from.heading != to.heading {
+      ways.push([from, Pose { ..to, at: from.at }, after_turn, to])
+      ways.push([from, before_turn, Pose { ..from, at: to.at }, to])
+    }
+  }
+
+  ways
+}
+
+// Among ways of the same length, this favors driving forward and avoids sliding sideways.
+fn awkwardness(way: [Pose]) -> Int {
+  var total = 0
+  for i in 1..way.size {
+    total += direction(way[i - 1], way[i].at).awkwardness * way[i - 1].at.distance_to(way[i].at)
+  }
+
+  total
+}
+
+// Adds a pose. Two moves along one line become one, or none if they cancel out, and so do two
+// turns.
 fn extend(edit poses: List<Pose>, next: Pose) {
-  if poses is [.., before, last] and is_one_line(before, last, next) { _ = poses.pop() }
+  if poses is [.., before, last] and is_one_step(before, last, next) { _ = poses.pop() }
   if poses.last() != next { poses.push(next) }
 }
 
-fn is_one_line(a: Pose, b: Pose, c: Pose) -> Bool {
-  a.heading == b.heading
-    and b.heading == c.heading
-    and ((a.at.x == b.at.x and b.at.x == c.at.x) or (a.at.y == b.at.y and b.at.y == c.at.y))
+fn is_one_step(a: Pose, b: Pose, c: Pose) -> Bool {
+  same_x = a.at.x == b.at.x and b.at.x == c.at.x
+  same_y = a.at.y == b.at.y and b.at.y == c.at.y
+  same_heading = a.heading == b.heading and b.heading == c.heading
+  (same_x and same_y) or (same_heading and (same_x or same_y))
 }

@@ -35,9 +35,21 @@ test "straightening leaves only the corners and turns that are needed" {
     pose(25, 12, :east),
     pose(30, 12, :east),
     pose(30, 12, :south),
-    pose(30, 20, :south),
+    pose(30, 9, :south),
     pose(30, 6, :south),
   ]
   expect straightened(room_with_rack(), long_load, waypoints)
     == [start, pose(5, 12, :east), pose(30, 12, :east), pose(30, 12, :south), pose(30, 6, :south)]
+}
+
+test "a turn moves to where it lets the robot drive forward" {
+  waypoints = [start, pose(9, 12, :north), pose(9, 20, :north)]
+  expect straightened(room_with_rack(), long_load, waypoints)
+    == [start, pose(9, 5, :east), pose(9, 5, :north), pose(9, 20, :north)]
+}
+
+test "a needless trip out and back is dropped" {
+  waypoints = [pose(30, 12, :south), pose(30, 20, :south), pose(30, 6, :south)]
+  expect straightened(room_with_rack(), long_load, waypoints)
+    == [pose(30, 12, :south), pose(30, 6, :south)]
 }
