@@ -1,6 +1,7 @@
 // Links the free areas, and searches them for all that the robot can reach from its start.
 import ./circle { Circle }
 import ./free_areas { FreeArea, free_areas }
+import ./frontier { Frontier, Visit }
 import ./geometry { Point, Rect }
 import ./rect_index { RectIndex, z_order }
 import ./robot { Footprint, Heading, Pose }
@@ -12,9 +13,6 @@ import ./turning { turning_spot }
 pub data Goal { at: Point, heading: Heading? }
 
 pub fn Goal.accepts(self, heading: Heading) -> Bool { @heading is none or @heading == heading }
-
-// The cheapest way that's known into an area. `previous` is none for the start's area.
-data Visit { entry: Pose, cost: Int, previous: Size? }
 
 pub type Reach {
   pub readonly room: Room,
@@ -40,37 +38,36 @@ fn search(
   areas: [FreeArea],
   index: RectIndex,
 ) -> List<Visit?> {
-  var visits = List<Visit?>.filled(areas.size, none)
-  var is_done = List.filled(areas.size, false)
-  var queue = Heap<(Int, Size)>()
-  first = areas.find_where(area => area.has(start)) else return visits
-  visits[first] = Visit { entry: start, cost: 0, previous: none }
-  queue.push((0, first), (a, b) => a < b)
+  var frontier = Frontier.new(areas.size)
+  if areas.find_where(area => area.has(start)) is some(first) {
+    frontier.offer(first, Visit { entry: start, cost: 0, previous: none })
+  }
 
-  while queue.pop((a, b) => a < b) is some((_, here)) {
-    if is_done[here] { continue }
-    is_done[here] = true
-    visit = visits[here] else panic("a queued area has a visit")
+  while frontier.next() is some(here) {
     for next in index.meeting(areas[here].rect.grown(1, 1)) {
-      if is_done[next] { continue }
-
-      // Looking for a place to turn is slow, so first see whether it could give a cheaper way.
-      nearest = areas[next].nearest_to(visit.entry.at)
-      if not is_cheaper(visit.cost_to(footprint, nearest), visits[next]) { continue }
-
-      entry = crossing(room, footprint, areas[here], areas[next], visit.entry.at) else continue
-      cost = visit.cost_to(footprint, entry)
-      if not is_cheaper(cost, visits[next]) { continue }
-      visits[next] = Visit { entry, cost, previous: here }
-      queue.push((cost, next), (a, b) => a < b)
+      try_crossing(edit frontier, room, footprint, areas, here, next)
     }
   }
 
-  visits
+  frontier.visits
 }
 
-fn is_cheaper(cost: Int, than: Visit?) -> Bool {
-  if than is some(visit) { cost < visit.cost } else { true }
+fn try_crossing(
+  edit frontier: Frontier,
+  room: Room,
+  footprint: Footprint,
+  areas: [FreeArea],
+  here: Size,
+  next: Size,
+) {
+  visit = frontier.visits[here] else panic("an area that's done has a visit")
+
+  // Looking for a place to turn is slow, so first see whether it could give a cheaper way.
+  least_cost = cost_after(visit, footprint, areas[next].nearest_to(visit.entry.at))
+  if not frontier.wants(next, least_cost) { return }
+
+  entry = crossing(room, footprint, areas[here], areas[next], visit.entry.at) else return
+  frontier.offer(next, Visit { entry, cost: cost_after(visit, footprint, entry), previous: here })
 }
 
 // Where a robot that's at `at` in one area can enter another, by driving over an edge that they
@@ -87,9 +84,10 @@ fn crossing(room: Room, footprint: Footprint, from: FreeArea, to: FreeArea, at: 
 }
 
 // A turn costs as much as a drive once around the footprint, so that routes don't turn for nothing.
-fn Visit.cost_to(self, footprint: Footprint, to: Pose) -> Int {
+fn cost_after(visit: Visit, footprint: Footprint, to: Pose) -> Int {
   perimeter = 2 * (footprint.front + footprint.back + footprint.left + footprint.right)
-  @cost + @entry.at.distance_to(to.at) + if @entry.heading == to.heading { 0 } else { perimeter }
+  turn_cost = if visit.entry.heading == to.heading { 0 } else { perimeter }
+  visit.cost + visit.entry.at.distance_to(to.at) + turn_cost
 }
 
 // A route from the start to the goal, or none if there isn't any.
