@@ -1,4 +1,6 @@
 // Links the free areas, and searches them for all that the robot can reach from its start.
+part proofs/reach
+
 import ./circle { Circle }
 import ./free_areas { FreeArea, free_areas }
 import ./frontier { Frontier, Visit }
@@ -6,13 +8,33 @@ import ./geometry { Point, Rect }
 import ./rect_index { RectIndex, z_order }
 import ./robot { Footprint, Heading, Pose }
 import ./room { Room }
-import ./route { can_follow, straightened }
+import ./route { can_follow, is_between, is_route, is_step, straightened }
 import ./turning { turning_spot }
 
 // Where the robot has to get to. With no heading, any will do.
 pub data Goal { at: Point, heading: Heading? }
 
 pub fn Goal.accepts(self, heading: Heading) -> Bool { @heading is none or @heading == heading }
+
+pub spec fn Goal.is_end_of(self, poses: [Pose]) -> Bool {
+  poses.last() is some(end) and end.at == @at and @accepts(end.heading)
+}
+
+// Whether these poses are a legal route from the start to the goal.
+pub spec fn leads_to(
+  room: Room,
+  footprint: Footprint,
+  start: Pose,
+  goal: Goal,
+  poses: [Pose],
+) -> Bool {
+  is_route(room, footprint, start, poses) and goal.is_end_of(poses)
+}
+
+// Whether any legal route leads to the goal. This knows nothing of areas or of the search.
+pub spec fn is_reachable(room: Room, footprint: Footprint, start: Pose, goal: Goal) -> Bool {
+  any poses: List<Pose> { leads_to(room, footprint, start, goal, poses) }
+}
 
 pub type Reach {
   pub readonly room: Room,
@@ -22,11 +44,16 @@ pub type Reach {
   index: RectIndex,
   visits: List<Visit?>,
 }
+  claim is_index_of(@index, @areas), @visits.size == @areas.size
+  claim is_complete(@room, @footprint, @start, @areas, @visits)
 
 pub fn Reach.explore(take room: Room, footprint: Footprint, start: Pose) -> Reach {
+  claim identical(result.room, old room), result.footprint == footprint, result.start == start
+
   areas = free_areas(room, footprint).sorted_by(area => z_order(area.rect))
   index = RectIndex.new(areas.map(area => area.rect))
   visits = search(room, footprint, start, areas, index)
+  proof search_is_complete(room, footprint, start, areas, visits)
   Reach { room, footprint, start, areas, index, visits }
 }
 
@@ -38,18 +65,54 @@ fn search(
   areas: [FreeArea],
   index: RectIndex,
 ) -> List<Visit?> {
+  proved require is_index_of(index, areas)
+  claim result.size == areas.size
+  claim if any area in areas { area.has(start) } { is_visited(areas, result, start) }
+  claim every area in 0..areas.size {
+    if result[area] is not none { is_expanded(room, footprint, areas, result, area) }
+  }
+
   var frontier = Frontier.new(areas.size)
   if areas.find_where(area => area.has(start)) is some(first) {
     frontier.offer(first, Visit { entry: start, cost: 0, previous: none })
   }
 
   while frontier.next() is some(here) {
-    for next in index.meeting(areas[here].rect.grown(1, 1)) {
-      try_crossing(edit frontier, room, footprint, areas, here, next)
+    invariant frontier.visits.size == areas.size
+    invariant if any area in areas { area.has(start) } { is_visited(areas, frontier.visits, start) }
+    invariant every area in 0..areas.size {
+      if frontier.is_done[area] { is_expanded(room, footprint, areas, frontier.visits, area) }
     }
+
+    expand(edit frontier, room, footprint, areas, index, here)
   }
 
   frontier.visits
+}
+
+fn expand(
+  edit frontier: Frontier,
+  room: Room,
+  footprint: Footprint,
+  areas: [FreeArea],
+  index: RectIndex,
+  here: Size,
+) {
+  proved require is_index_of(index, areas), frontier.visits.size == areas.size, here < areas.size
+  claim keeps_visits(old frontier, frontier)
+  claim is_expanded(room, footprint, areas, frontier.visits, here)
+
+  neighbors = index.meeting(areas[here].rect.grown(1, 1))
+  for done, next in neighbors {
+    invariant keeps_visits(old frontier, frontier)
+    invariant every tried in neighbors[..done] {
+      if are_linked(room, footprint, areas[here], areas[tried]) {
+        frontier.visits[tried] is not none
+      }
+    }
+
+    try_crossing(edit frontier, room, footprint, areas, here, next)
+  }
 }
 
 fn try_crossing(
@@ -60,6 +123,12 @@ fn try_crossing(
   here: Size,
   next: Size,
 ) {
+  proved require frontier.visits.size == areas.size, here < areas.size, next < areas.size
+  claim keeps_visits(old frontier, frontier)
+  claim if are_linked(room, footprint, areas[here], areas[next]) {
+    frontier.visits[next] is not none
+  }
+
   visit = frontier.visits[here] else panic("an area that's done has a visit")
 
   // Looking for a place to turn is slow, so first see whether it could give a cheaper way.
@@ -73,6 +142,8 @@ fn try_crossing(
 // Where a robot that's at `at` in one area can enter another, by driving over an edge that they
 // share, or by turning where they overlap.
 fn crossing(room: Room, footprint: Footprint, from: FreeArea, to: FreeArea, at: Point) -> Pose? {
+  claim if result is none { not are_linked(room, footprint, from, to) }
+
   if from.heading == to.heading {
     shares_edge = from.rect.grown(1, 0).meets(to.rect) or from.rect.grown(0, 1).meets(to.rect)
     return if shares_edge { to.nearest_to(at) } else { none }
@@ -92,9 +163,15 @@ fn cost_after(visit: Visit, footprint: Footprint, to: Pose) -> Int {
 
 // A route from the start to the goal, or none if there isn't any.
 pub fn Reach.route_to(self, goal: Goal) -> List<Pose>? {
+  claim if result is some(poses) { leads_to(@room, @footprint, @start, goal, poses) }
+  claim (result is not none) == is_reachable(@room, @footprint, @start, goal)
+
   last = try @cheapest_area_at(goal)
   poses = straightened(@room, @footprint, @waypoints(last, goal.at))
-  if not can_follow(@room, @footprint, @start, poses) { panic("a planned route is clear") }
+  is_at_goal = poses.last() is some(end) and end.at == goal.at and goal.accepts(end.heading)
+  if not (is_at_goal and can_follow(@room, @footprint, @start, poses)) {
+    panic("a planned route is clear, and ends at its goal")
+  }
 
   poses
 }
@@ -102,6 +179,12 @@ pub fn Reach.route_to(self, goal: Goal) -> List<Pose>? {
 fn Reach.visit(self, area: Size) -> Visit { @visits[area] else panic("the area was visited") }
 
 fn Reach.cheapest_area_at(self, goal: Goal) -> Size? {
+  claim if result is none {
+    every pose: Pose {
+      if pose.at == goal.at and goal.accepts(pose.heading) { not is_visited(@areas, @visits, pose) }
+    }
+  }
+
   candidates = @index.meeting(Rect.spanning(goal.at, goal.at))
     .filter(area => @visits[area] is not none and goal.accepts(@areas[area].heading))
   candidates.min_by(area => @visit(area).cost + @visit(area).entry.at.distance_to(goal.at))
