@@ -1,30 +1,27 @@
 // Words the results for a reader.
 import ./circle { Circle }
 import ./geometry { Point, Rect }
-import ./impact { Trip, impacts }
 import ./layout { Block, Layout, Load }
-import ./reach { Goal, Reach }
-import ./robot { Footprint, Heading, Pose }
+import ./plan { Plan }
+import ./reach { Goal }
+import ./robot { Heading, Pose }
 import ./room { Room }
 import ./route { direction }
 
-// What one load can do before any proposal is built. It has a trip for each station.
-data Plan { load: Load, trips: List<Trip> }
-
 pub fn report(layout: Layout) -> Text {
   room = Room.new(layout.floor.rect(), rects(layout.obstacles))
-  plans = layout.loads.map(load => plan_for(layout, room, load))
+  goals = layout.stations.map(station => station.goal())
+  plans = layout.loads.map(load => Plan.new(room, load.footprint(), layout.start.pose(), goals))
 
-  var sections = plans.map(plan => load_section(layout, room, plan))
+  var sections = List.filled_by(plans.size, i => load_section(layout, layout.loads[i], plans[i]))
   for proposal in layout.proposals {
-    changed = room.with_obstacles(rects(proposal.obstacles))
-    sections.push("Proposal {proposal.name}:\n" + impact_lines(layout, changed, plans))
+    sections.push("Proposal {proposal.name}:\n" + impact_lines(layout, plans, proposal.obstacles))
   }
 
   // Two obstacles that are harmless alone may close both ways to a station.
   if layout.proposals.size > 1 {
-    changed = room.with_obstacles(layout.proposals.flat_map(proposal => rects(proposal.obstacles)))
-    sections.push("All proposals together:\n" + impact_lines(layout, changed, plans))
+    added = layout.proposals.flat_map(proposal => proposal.obstacles)
+    sections.push("All proposals together:\n" + impact_lines(layout, plans, added))
   }
 
   sections.join("\n")
@@ -32,40 +29,33 @@ pub fn report(layout: Layout) -> Text {
 
 fn rects(blocks: [Block]) -> List<Rect> { blocks.map(block => block.rect()) }
 
-fn plan_for(layout: Layout, room: Room, load: Load) -> Plan {
-  reach = Reach.explore(room, load.footprint(), layout.start.pose())
-  goals = layout.stations.map(station => station.goal())
-  Plan { load, trips: goals.map(goal => Trip { goal, route: reach.route_to(goal) }) }
-}
-
-fn load_section(layout: Layout, room: Room, plan: Plan) -> Text {
-  footprint = plan.load.footprint()
+fn load_section(layout: Layout, load: Load, plan: Plan) -> Text {
   reached_count = plan.trips.count(trip => trip.route is not none)
   total = plan.trips.size.with_noun("station", "stations")
 
-  var text = "Load {plan.load.name}: reaches {reached_count} of {total}\n"
+  var text = "Load {load.name}: reaches {reached_count} of {total}\n"
   for i, trip in plan.trips {
     name = layout.stations[i].name
     if trip.route is some(route) {
-      can_turn = room.can_turn(Circle.around(footprint), trip.goal.at)
+      can_turn = plan.room.can_turn(Circle.around(plan.footprint), trip.goal.at)
       turning = if can_turn { "room to turn" } else { "no room to turn" }
       text.add("  {name}: reachable, with {turning} there\n")
       text.add(directions(route, "    "))
     } else {
-      reason = why_unreachable(room, footprint, layout.start.pose(), trip.goal)
-      text.add("  {name}: unreachable, {reason}\n")
+      text.add("  {name}: unreachable, {why_unreachable(plan, trip.goal)}\n")
     }
   }
 
   text
 }
 
-fn impact_lines(layout: Layout, changed: Room, plans: [Plan]) -> Text {
+fn impact_lines(layout: Layout, plans: [Plan], added: [Block]) -> Text {
   var text = ""
-  for plan in plans {
-    found = impacts(changed, plan.load.footprint(), layout.start.pose(), plan.trips)
+  for load_index, plan in plans {
+    load = layout.loads[load_index]
+    found = plan.impacts(plan.room.with_obstacles(rects(added)))
     lost_count = found.count(impact => impact is :cut_off)
-    text.add("  Load {plan.load.name}: loses {lost_count.with_noun("station", "stations")}\n")
+    text.add("  Load {load.name}: loses {lost_count.with_noun("station", "stations")}\n")
     for i, impact in found {
       name = layout.stations[i].name
       match impact {
@@ -82,12 +72,12 @@ fn impact_lines(layout: Layout, changed: Room, plans: [Plan]) -> Text {
   text
 }
 
-fn why_unreachable(room: Room, footprint: Footprint, start: Pose, goal: Goal) -> Str {
+fn why_unreachable(plan: Plan, goal: Goal) -> Str {
   fits_there = Heading.all.any(heading => {
-    goal.accepts(heading) and room.can_stand(footprint, Pose { at: goal.at, heading })
+    goal.accepts(heading) and plan.room.can_stand(plan.footprint, Pose { at: goal.at, heading })
   })
 
-  if not room.can_stand(footprint, start) {
+  if not plan.room.can_stand(plan.footprint, plan.start) {
     "the load doesn't fit at the start"
   } else if not fits_there {
     "the load doesn't fit there"

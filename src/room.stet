@@ -44,6 +44,10 @@ fn indexed(take barriers: List<Rect>) -> RectIndex {
   RectIndex.new(barriers)
 }
 
+pub spec fn Room.has_all_of(self, other: Room) -> Bool {
+  @floor == other.floor and every barrier in other.barriers.rects { @barriers.rects.has(barrier) }
+}
+
 pub spec fn Room.may_stand(self, footprint: Footprint, pose: Pose) -> Bool {
   @floor.has(pose.at) and every barrier in @barriers.rects { not footprint.touches(pose, barrier) }
 }

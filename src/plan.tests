@@ -11,18 +11,17 @@ test "a post cuts off what the model loses, and opens nothing" {
 
   room = Room.new(small_floor, scene.obstacles)
   changed = room.with_obstacles([post])
-  before = Reach.explore(room, scene.footprint, scene.start)
   after = Reach.explore(changed, scene.footprint, scene.start)
   goals = points_of(small_floor).map(at => Goal { at, heading: :west })
-  trips = goals.map(goal => Trip { goal, route: before.route_to(goal) })
+  plan = Plan.new(room, scene.footprint, scene.start, goals)
 
-  for i, impact in impacts(changed, scene.footprint, scene.start, trips) {
+  for i, impact in plan.impacts(changed) {
     target = Pose { at: goals[i].at, heading: :west }
-    expect (impact is :already_unreachable) == (trips[i].route is none)
+    expect (impact is :already_unreachable) == (plan.trips[i].route is none)
     match impact {
       :already_unreachable => expect after.route_to(goals[i]) is none
       :cut_off => expect not reachable.has(target)
-      :same_route => model.expect_clear(trips[i].route else [])
+      :same_route => model.expect_clear(plan.trips[i].route else [])
       :detour(route) => {
         expect route.first() == scene.start and route.last() == target
         model.expect_clear(route)
