@@ -1,5 +1,6 @@
 import random
 import ./model { Model }
+import ./robot { max_millimeters }
 import ./samples { SmallFootprint, SmallRect, points_of, pose, rect, scattered_scene, small_floor }
 
 // Compares every pose on the floor with the model, and drives each route.
@@ -48,4 +49,24 @@ test "a long load drives out of an aisle to turn, and then back in" {
   reach = Reach.explore(room, long_load, pose(15_000, 1100, :east))
   route = reach.route_to(Goal { at: Point { x: 15_000, y: 1100 }, heading: :west }) else []
   expect route.size <= 6 and route.any(step => step.at.x < 5000)
+}
+
+// Four blocks make a crossing. With no easing, its corners are all 500 km from its middle.
+fn largest_crossing(easing: Int) -> Room {
+  (far, x, y) = (max_millimeters, 300_000_000, 400_000_000)
+  Room.new(rect(-far, -far, far, far), [
+    rect(-far, -far, -x, -y),
+    rect(-far, y, -x, far),
+    rect(x + easing, -far, far, -y),
+    rect(x + easing, y, far, far),
+  ])
+}
+
+test "the largest floor is still exact to the millimeter" {
+  load = Footprint { front: 500_000_000, back: 0, left: 0, right: 0 }
+  start = pose(0, 0, :east)
+  goal = Goal { at: start.at, heading: :north }
+  expect Reach.explore(largest_crossing(0), load, start).route_to(goal) is none
+  expect Reach.explore(largest_crossing(2), load, start).route_to(goal)
+    == [start, pose(1, 0, :east), pose(1, 0, :north), pose(0, 0, :north)]
 }

@@ -96,6 +96,10 @@ fn with_shortcuts(room: Room, footprint: Footprint, waypoints: [Pose]) -> List<P
   poses
 }
 
+// How many waypoints one shortcut may skip. Without a bound, a winding route would take quadratic
+// time. Later passes join the shortcuts into longer ones.
+const look_ahead = 100
+
 // Returns a simple way from `waypoints[at]` to a later waypoint, and that one's position.
 fn farthest_shortcut(
   room: Room,
@@ -104,7 +108,7 @@ fn farthest_shortcut(
   at: Size,
 ) -> (List<Pose>, Size) {
   from = waypoints[at]
-  for next in reverse at + 1..waypoints.size {
+  for next in reverse at + 1..min(at + 1 + look_ahead, waypoints.size) {
     ways = simple_ways(from, waypoints[next]).filter(way => can_follow(room, footprint, from, way))
     if ways.min_by(way => awkwardness(way)) is some(way) { return (way, next) }
   }

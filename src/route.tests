@@ -53,3 +53,9 @@ test "a needless trip out and back is dropped" {
   expect straightened(room_with_rack(), long_load, waypoints)
     == [pose(30, 12, :south), pose(30, 6, :south)]
 }
+
+test "a straight run becomes one move, however many waypoints it has" {
+  room = Room.new(rect(0, 0, 2000, 30), [])
+  waypoints = List.filled_by(1000, i => pose(5 + i, 5 + i % 2, :east)) + [pose(1500, 5, :east)]
+  expect straightened(room, long_load, waypoints) == [start, pose(1500, 5, :east)]
+}
