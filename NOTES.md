@@ -18,3 +18,17 @@
 4. Adding an obstacle never makes another station reachable.
 5. A proposed obstacle is said to cut off exactly the stations that I can reach now and couldn't
    reach with it in place.
+
+## Other rules
+- A load's footprint is the same on the whole route, and the robot carries it from the start. If it
+  doesn't fit there, it reaches no station.
+- The turning circle is centered on the pivot and goes through the farthest corner. A quarter turn
+  needs all of it, as a half turn does.
+- Obstacles may overlap, lie outside the floor, or be as thin as a line. A start or a station that's
+  outside the floor or in an obstacle isn't a mistake in the layout: the load just doesn't fit there.
+- A proposal lists only the stations that it cuts off, and those whose printed route it blocks,
+  which get a new route.
+- "All proposals together" is printed only if there are two or more.
+- Loads, stations and proposals are reported in the layout's order. Their names have to differ
+  within each list, and can't be blank or have control characters.
+- An unknown field is refused, so that a misspelled one can't hide obstacles.
