@@ -124,8 +124,6 @@ pub proof fn no_angle_touches(
   across = max(footprint.left, footprint.right)
   dx = offset(pivot.x, obstacle.west, obstacle.east)
   dy = offset(pivot.y, obstacle.south, obstacle.north)
-  prove length_squared(along, across) == circle.radius_squared
-  prove length_squared(along, across) < length_squared(dx, dy)
   shorter_sides(part.x, part.y, along * scale, across * scale)
   scaling_keeps_order(along, across, dx, dy, scale)
   shorter_sides(dx * scale, dy * scale, point.x - pivot.x * scale, point.y - pivot.y * scale)

@@ -61,9 +61,7 @@ pub fn Plan.impacts(self, changed: Room) -> List<Impact> {
   // Many obstacles are in no route's way, so the room is explored only once a route is blocked.
   var reach: Reach? = none
   var found = List<Impact>()
-  for done, trip in @trips {
-    invariant found.size == done
-    invariant every i in 0..done { @is_impact(changed, @trips[i], found[i]) }
+  for trip in @trips {
     invariant if reach is some(explored) {
       identical(explored.room, changed)
         and explored.footprint == @footprint

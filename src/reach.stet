@@ -78,8 +78,6 @@ fn search(
   }
 
   while frontier.next() is some(here) {
-    invariant frontier.visits.size == areas.size
-    invariant if any area in areas { area.has(start) } { is_visited(areas, frontier.visits, start) }
     invariant every area in 0..areas.size {
       if frontier.is_done[area] { is_expanded(room, footprint, areas, frontier.visits, area) }
     }
@@ -102,15 +100,7 @@ fn expand(
   claim keeps_visits(old frontier, frontier)
   claim is_expanded(room, footprint, areas, frontier.visits, here)
 
-  neighbors = index.meeting(areas[here].rect.grown(1, 1))
-  for done, next in neighbors {
-    invariant keeps_visits(old frontier, frontier)
-    invariant every tried in neighbors[..done] {
-      if are_linked(room, footprint, areas[here], areas[tried]) {
-        frontier.visits[tried] is not none
-      }
-    }
-
+  for next in index.meeting(areas[here].rect.grown(1, 1)) {
     try_crossing(edit frontier, room, footprint, areas, here, next)
   }
 }

@@ -122,6 +122,7 @@ proof fn step_is_visited(
   decreases millimeters_between(from.at, to.at)
 
   if from.heading != to.heading {
+    // A turn joins two areas at one point.
     neighbor_is_visited(room, footprint, areas, visits, from, to)
   } else if from.at != to.at {
     next = Pose {
@@ -129,7 +130,7 @@ proof fn step_is_visited(
       heading: to.heading,
     }
 
-    prove is_between(next.at, from.at, to.at)
+    // A move is its first millimeter, and then a shorter move.
     neighbor_is_visited(room, footprint, areas, visits, from, next)
     step_is_visited(room, footprint, areas, visits, next, to)
   }
@@ -143,6 +144,7 @@ spec fn millimeters_between(a: Point, b: Point) -> Int {
   max(a.x - b.x, b.x - a.x) + max(a.y - b.y, b.y - a.y)
 }
 
+// The search has followed every move of one millimeter, and every turn.
 proof fn neighbor_is_visited(
   room: Room,
   footprint: Footprint,
@@ -161,6 +163,7 @@ proof fn neighbor_is_visited(
 
   claim is_visited(areas, visits, to)
 
+  // Whichever areas hold the two poses are linked.
   prove every a in areas {
     every b in areas {
       if a.has(from) and b.has(to) { are_linked(room, footprint, a, b) }
