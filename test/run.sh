@@ -49,5 +49,17 @@ expect_text err floor
 expect_exit 2 "$PROGRAM" missing
 expect_text err 'no such file or folder'
 
+# A report that's cut short could hide a station that's cut off, so it mustn't pass for a whole one.
+with_output_closed() { "$@" >&-; }
+expect_exit 3 with_output_closed "$PROGRAM" aisle.json
+expect_text err 'reach-map: the output is incomplete'
+
+# Not every system has this device.
+if [ -c /dev/full ]; then
+  with_disk_full() { "$@" > /dev/full; }
+  expect_exit 3 with_disk_full "$PROGRAM" aisle.json
+  expect_text err 'reach-map: the output is incomplete: "standard output": the disk is full'
+fi
+
 expect_exit 0 "$PROGRAM" --help
 expect_text out usage
