@@ -1,6 +1,9 @@
 // These tests run the real main on a simulated machine.
+import random
 import tasks
 import server/scenarios { CommandResult, run_command, start_command }
+import ./drawings { random_drawing }
+import ./report_model { expect_report }
 
 const example: Str = embed "../examples/warehouse.json"
 const example_report: Str = embed "../examples/warehouse.txt"
@@ -14,6 +17,44 @@ test "prints the example's report, from a file or from standard input" with scen
     expect run_command("warehouse.json") == CommandResult { stdout: example_report }
     expect run_command("", input: example) == CommandResult { stdout: example_report }
   })
+}
+
+const drawing_count = 200
+
+test "every line of a drawn layout's report agrees with the model" with scenarios {
+  var rng = random.new(each(0..drawing_count))
+  drawing = random_drawing(edit rng)
+  with_tool(() => {
+    outcome = run_command("", input: drawing.json())
+    expect outcome.exit_code == 0 and outcome.stderr == ""
+    expect_report(drawing, outcome.stdout)
+  })
+}
+
+test "the drawn layouts give every kind of line, many times" {
+  var printed = ""
+  for seed in 0..drawing_count {
+    var rng = random.new(seed)
+    printed.add(report.report(layout.parse(random_drawing(edit rng).json())))
+  }
+
+  for words in [
+    "with room to turn",
+    "with no room to turn",
+    "doesn't fit at the start",
+    "doesn't fit there",
+    "has no route",
+    "cut off",
+    "by another route",
+    "All proposals together",
+    "turn to face",
+    "drive forward",
+    "drive backward",
+    "slide left",
+    "slide right",
+  ] {
+    expect printed.count(words) >= 30
+  }
 }
 
 test "says when a load doesn't fit at the start or at a station" with scenarios {

@@ -67,13 +67,14 @@ pub fn Model.reachable_from(self, start: Pose) -> Set<Pose> {
   reached
 }
 
-// Drives the route, and expects the robot to be clear at every millimeter and in every turn.
-pub fn Model.expect_clear(self, route: [Pose]) {
+// Drives the route, and says whether the robot is clear at every millimeter and in every turn.
+pub fn Model.is_clear(self, route: [Pose]) -> Bool {
   var pose = route[0]
-  expect @fits(pose)
+  if not @fits(pose) { return false }
   for next in route[1..] {
     if next.heading != pose.heading {
-      expect next.at == pose.at and @has_room_to_turn(pose.at)
+      expect next.at == pose.at
+      if not @has_room_to_turn(pose.at) { return false }
       pose.heading = next.heading
       continue
     }
@@ -82,7 +83,11 @@ pub fn Model.expect_clear(self, route: [Pose]) {
     while pose != next {
       pose.at.x += (next.at.x - pose.at.x).sign()
       pose.at.y += (next.at.y - pose.at.y).sign()
-      expect @fits(pose)
+      if not @fits(pose) { return false }
     }
   }
+
+  true
 }
+
+pub fn Model.expect_clear(self, route: [Pose]) { expect @is_clear(route) }

@@ -1,0 +1,163 @@
+// Reads a printed report from top to bottom, and expects each line to be what the model says. Only
+// the routes are left to the program, and the model drives those as they're worded.
+import ./drawings { Drawing, DrawnLoad, DrawnStation }
+import ./geometry { Point, Rect }
+import ./model { Model }
+import ./robot { Heading, Pose }
+
+// The route that was printed to each station, if any.
+type Routes = List<List<Pose>?>
+
+pub fn expect_report(drawing: Drawing, report: Str) {
+  var reader = Reader { rest: report }
+  var routes = List<Routes>()
+  for load in drawing.loads { routes.push(reader.expect_load(drawing, load)) }
+
+  var all_added = List<Rect>()
+  for proposal in drawing.proposals {
+    reader.expect_title("Proposal {proposal.name}:")
+    for i, load in drawing.loads {
+      reader.expect_impacts(drawing, load, routes[i], proposal.obstacles)
+    }
+
+    all_added.extend(proposal.obstacles)
+  }
+
+  if drawing.proposals.size >= 2 {
+    reader.expect_title("All proposals together:")
+    for i, load in drawing.loads { reader.expect_impacts(drawing, load, routes[i], all_added) }
+  }
+
+  expect reader.rest == ""
+}
+
+type Reader { rest: Text, is_at_top: Bool = true }
+
+fn Reader.next_line(edit self) -> Text {
+  (line, some(rest)) = @rest.cut('\n') else panic("the report has another line")
+  found: Text = line
+  @rest = rest
+  found
+}
+
+fn Reader.expect_line(edit self, expected: Str) { expect @next_line() == expected }
+
+fn Reader.expect_title(edit self, title: Str) {
+  if not @is_at_top { @expect_line("") }
+  @is_at_top = false
+  @expect_line(title)
+}
+
+fn Reader.expect_load(edit self, drawing: Drawing, load: DrawnLoad) -> Routes {
+  model = Model.new(drawing.floor, drawing.obstacles, load.footprint)
+  reachable = model.reachable_from(drawing.start)
+  reached_count = drawing.stations.count(station => is_reached(station, reachable))
+  total = stations(drawing.stations.size)
+  @expect_title("Load {load.name}: reaches {reached_count} of {total}")
+
+  var routes: Routes = []
+  for station in drawing.stations {
+    if is_reached(station, reachable) {
+      room = if model.has_room_to_turn(station.at) { "room" } else { "no room" }
+      @expect_line("  {station.name}: reachable, with {room} to turn there")
+      routes.push(@expect_route("    ", model, drawing.start, station))
+      continue
+    }
+
+    reason = if not model.fits(drawing.start) {
+      "doesn't fit at the start"
+    } else if poses_at(station).any(pose => model.fits(pose)) {
+      "fits there but has no route"
+    } else {
+      "doesn't fit there"
+    }
+
+    @expect_line("  {station.name}: unreachable, the load {reason}")
+    routes.push(none)
+  }
+
+  routes
+}
+
+fn Reader.expect_impacts(
+  edit self,
+  drawing: Drawing,
+  load: DrawnLoad,
+  routes: Routes,
+  added: [Rect],
+) {
+  model = Model.new(drawing.floor, drawing.obstacles + added, load.footprint)
+  reachable = model.reachable_from(drawing.start)
+  var lost_count = 0
+  for i, station in drawing.stations {
+    if routes[i] is not none and not is_reached(station, reachable) { lost_count += 1 }
+  }
+
+  @expect_line("  Load {load.name}: loses {stations(lost_count)}")
+  for i, station in drawing.stations {
+    route = routes[i] else continue
+    if not is_reached(station, reachable) {
+      @expect_line("    {station.name}: cut off")
+    } else if not model.is_clear(route) {
+      @expect_line("    {station.name}: still reachable, by another route")
+      _ = @expect_route("      ", model, drawing.start, station)
+    }
+  }
+}
+
+fn Reader.expect_route(
+  edit self,
+  indent: Str,
+  model: Model,
+  start: Pose,
+  station: DrawnStation,
+) -> List<Pose> {
+  @expect_line("{indent}start at ({start.at.x}, {start.at.y}) facing {start.heading.name}")
+  var route: List<Pose> = [start], pose = start
+  while @rest.starts_with(indent) {
+    pose = after_step(pose, @next_line()[indent.size..])
+    route.push(pose)
+  }
+
+  expect poses_at(station).has(pose)
+  model.expect_clear(route)
+  route
+}
+
+// Where a robot ends up if it does just as the words say.
+fn after_step(from: Pose, step: Str) -> Pose {
+  if step.strip_prefix("turn to face ") is some(name) {
+    return Pose { ..from, heading: Heading.from_name(name) else panic("{name} is a heading") }
+  }
+
+  [verb, side, digits, ..] = step.words().list() else panic("{step} is a move")
+  length = digits.to_int() else panic("{digits} is a number")
+  expect length > 0
+
+  var shift = match "{verb} {side}" {
+    "drive forward" => Point { x: length, y: 0 }
+    "drive backward" => Point { x: -length, y: 0 }
+    "slide left" => Point { x: 0, y: length }
+    "slide right" => Point { x: 0, y: -length }
+    else => panic("{step} is a move")
+  }
+
+  for _ in 0..Int(from.heading) { shift = Point { x: -shift.y, y: shift.x } }
+  at = Point { x: from.at.x + shift.x, y: from.at.y + shift.y }
+  expect step == "{verb} {side} {length} mm to ({at.x}, {at.y})"
+  Pose { ..from, at }
+}
+
+fn poses_at(station: DrawnStation) -> List<Pose> {
+  Heading.all
+    .filter(heading => station.heading is none or station.heading == heading)
+    .map(heading => Pose { at: station.at, heading })
+}
+
+fn is_reached(station: DrawnStation, reachable: Set<Pose>) -> Bool {
+  poses_at(station).any(pose => reachable.has(pose))
+}
+
+fn stations(count: Int) -> Text {
+  if count == 1 { "1 station" } else { "{count} stations" }
+}
