@@ -1,19 +1,24 @@
 #!/usr/bin/env python3
-"""Runs the built program on a large warehouse, and drives every route that it prints.
+"""Runs the built program on a large warehouse, and checks every line that it prints.
 
+It drives each route, and floods the floor from each station that's said to have none.
 The checks share no code with the program. An argument sets the number of racks along a side.
 """
+import functools
 import json
+import math
 import os
 import random
 import re
 import subprocess
 import sys
-from collections import defaultdict
+from bisect import bisect
+from collections import defaultdict, deque
 
 SIDE = int(sys.argv[1]) if len(sys.argv) > 1 else 100
 PITCH = 5000
 HEADINGS = ["east", "north", "west", "south"]
+SIDES = ["west", "south", "east", "north"]
 MOVES = ["drive forward", "slide left", "drive backward", "slide right"]
 
 
@@ -41,6 +46,19 @@ def make_layout():
 
     # The first proposal is sure to cut a station off, since it lies on one.
     spots = [(stations[0]["x"], stations[0]["y"])] + [crossing() for _ in range(3)]
+    proposals = [
+        {"name": f"p{number}", "obstacles": [block(x - 600, y - 600, x + 600, y + 600)]}
+        for number, (x, y) in enumerate(spots)
+    ]
+
+    # It also bars the four aisles around another station, where a load still fits.
+    x, y, half = stations[1]["x"], stations[1]["y"], PITCH // 2
+    for side in [-half, half]:
+        proposals[0]["obstacles"] += [
+            block(x + side, y - 1300, x + side, y + 1300),
+            block(x - 1300, y + side, x + 1300, y + side),
+        ]
+
     return {
         "floor": block(0, 0, (SIDE + 1) * PITCH, (SIDE + 1) * PITCH),
         "obstacles": racks,
@@ -51,10 +69,7 @@ def make_layout():
             {"name": "pallet", "front": 1200, "back": 500, "left": 600, "right": 550},
             {"name": "pipes", "front": 1500, "back": 900, "left": 650, "right": 500},
         ],
-        "proposals": [
-            {"name": f"p{number}", "obstacles": [block(x - 600, y - 600, x + 600, y + 600)]}
-            for number, (x, y) in enumerate(spots)
-        ],
+        "proposals": proposals,
     }
 
 
@@ -64,75 +79,209 @@ def cells(west, south, east, north):
             yield column, row
 
 
-class Floor:
-    def __init__(self, layout):
-        self.edges = layout["floor"]
+def meets(a, b):
+    return a[0] <= b[2] and b[0] <= a[2] and a[1] <= b[3] and b[1] <= a[3]
+
+
+class Robot:
+    """One load on the floor, with some proposed obstacles in place."""
+
+    def __init__(self, layout, load, proposed):
+        self.start = pose_at(layout["start"])
+        self.floor = tuple(layout["floor"][side] for side in SIDES)
         self.racks = defaultdict(list)
-        self.proposed = []
-        for rack in layout["obstacles"]:
+        for rack in layout["obstacles"] + proposed:
             for cell in cells(**rack):
-                self.racks[cell].append(rack)
+                self.racks[cell].append(tuple(rack[side] for side in SIDES))
 
-    def near(self, *area):
-        return [rack for cell in cells(*area) for rack in self.racks[cell]] + self.proposed
+        self.squared = max(load["front"], load["back"]) ** 2 + max(load["left"], load["right"]) ** 2
+        self.outlines = {}
+        west, south, east, north = -load["back"], -load["right"], load["front"], load["left"]
+        for heading in HEADINGS:
+            self.outlines[heading] = (west, south, east, north)
+            west, south, east, north = -north, west, -south, east
 
-    def check_sweep(self, load, heading, ends):
-        corners = [(load["front"], load["left"]), (-load["back"], -load["right"])]
-        for _ in range(HEADINGS.index(heading)):
-            corners = [(-dy, dx) for dx, dy in corners]
-        xs = [x + dx for x, _ in ends for dx, _ in corners]
-        ys = [y + dy for _, y in ends for _, dy in corners]
-        west, south, east, north = min(xs), min(ys), max(xs), max(ys)
-        assert self.edges["west"] < west and east < self.edges["east"]
-        assert self.edges["south"] < south and north < self.edges["north"]
-        for rack in self.near(west, south, east, north):
-            assert (east < rack["west"] or rack["east"] < west
-                    or north < rack["south"] or rack["north"] < south), (ends, rack)
+    def near(self, west, south, east, north):
+        """The walls, and every rack that the robot could touch with its pivot in this area."""
+        reach = math.isqrt(self.squared)
+        area = (west - reach, south - reach, east + reach, north + reach)
+        west, south, east, north = self.floor
+        walls = [(west, south, west, north), (west, south, east, south),
+                 (east, south, east, north), (west, north, east, north)]
+        return {rack for cell in cells(*area) for rack in self.racks[cell]}.union(walls)
 
-    def check_turn(self, load, x, y):
-        squared = max(load["front"], load["back"]) ** 2 + max(load["left"], load["right"]) ** 2
-        for side, at in [("west", x), ("east", x), ("south", y), ("north", y)]:
-            assert (self.edges[side] - at) ** 2 > squared
-        for rack in self.near(x - PITCH, y - PITCH, x + PITCH, y + PITCH):
-            dx = max(rack["west"] - x, x - rack["east"], 0)
-            dy = max(rack["south"] - y, y - rack["north"], 0)
-            assert dx * dx + dy * dy > squared, (x, y, rack)
+    def forbidden(self, heading, area):
+        west, south, east, north = self.outlines[heading]
+        return [(w - east, s - north, e - west, n - south) for w, s, e, n in self.near(*area)]
+
+    def can_move(self, heading, x, y, to_x, to_y):
+        path = (min(x, to_x), min(y, to_y), max(x, to_x), max(y, to_y))
+        return meets(path, self.floor) and not any(meets(path, area) for area in self.forbidden(heading, path))
+
+    def fits(self, x, y, heading):
+        return self.can_move(heading, x, y, x, y)
+
+    def circle_touches(self, x, y, rack):
+        west, south, east, north = rack
+        return max(west - x, x - east, 0) ** 2 + max(south - y, y - north, 0) ** 2 <= self.squared
+
+    def can_turn(self, x, y):
+        return not any(self.circle_touches(x, y, rack) for rack in self.near(x, y, x, y))
+
+    def can_drive(self, route):
+        return self.fits(*route[0]) and all(
+            self.can_move(heading, x, y, to_x, to_y) if heading == to_heading else self.can_turn(x, y)
+            for (x, y, heading), (to_x, to_y, to_heading) in zip(route, route[1:]))
+
+    @functools.lru_cache(maxsize=None)
+    def cuts(self, column, row, heading):
+        """The x and the y of each line in a cell where the robot may begin or cease to fit."""
+        west, south = column * PITCH, row * PITCH
+        areas = self.forbidden(heading, (west, south, west + PITCH - 1, south + PITCH - 1))
+        return (sorted([west, west + PITCH] + [cut for w, _, e, _ in areas for cut in (w, e + 1)]),
+                sorted([south, south + PITCH] + [cut for _, s, _, n in areas for cut in (s, n + 1)]))
+
+    def patch_at(self, x, y, heading):
+        """A rectangle around the point, where the robot fits either everywhere or nowhere."""
+        xs, ys = self.cuts(x // PITCH, y // PITCH, heading)
+        i, j = bisect(xs, x), bisect(ys, y)
+        return xs[i - 1], ys[j - 1], xs[i] - 1, ys[j] - 1
+
+    def neighbors(self, patch, heading):
+        """A pose in each patch that shares an edge with this one."""
+        west, south, east, north = patch
+        for x in [west - 1, east + 1]:
+            y = south
+            while y <= north:
+                yield x, y, heading
+                y = self.patch_at(x, y, heading)[3] + 1
+        for y in [south - 1, north + 1]:
+            x = west
+            while x <= east:
+                yield x, y, heading
+                x = self.patch_at(x, y, heading)[2] + 1
+
+    def turning_spots(self, patch):
+        """The south end of each run of places to turn, in every millimeter-wide column."""
+        west, south, east, north = patch
+        racks = self.near(*patch)
+
+        # What one rack blocks is convex, so the corners often settle it.
+        for rack in racks:
+            if all(self.circle_touches(x, y, rack) for x in (west, east) for y in (south, north)):
+                return
+
+        for x in range(west, east + 1):
+            blocked = []
+            for w, s, e, n in racks:
+                spare = self.squared - max(w - x, x - e, 0) ** 2
+                if spare >= 0:
+                    blocked.append((s - math.isqrt(spare), n + math.isqrt(spare)))
+            for y in [south] + [high + 1 for _, high in blocked if south <= high < north]:
+                if not any(low <= y <= high for low, high in blocked):
+                    yield x, y
+
+    def is_shut_off(self, station):
+        """Every move can be undone, so this floods from the station, whose pocket is small."""
+        if not self.fits(*self.start):
+            return True
+        pending, seen = deque([pose_at(station)]), set()
+        while pending:
+            x, y, heading = pending.popleft()
+            patch = self.patch_at(x, y, heading)
+            if (patch, heading) in seen or not self.fits(x, y, heading):
+                continue
+            seen.add((patch, heading))
+            assert len(seen) < 5000, f"{station} is open to much of the floor"
+            if heading == self.start[2] and meets(patch, self.start[:2] * 2):
+                return False
+            pending.extend(self.neighbors(patch, heading))
+            pending.extend((*spot, other) for spot in self.turning_spots(patch) for other in HEADINGS)
+        return True
 
 
-def drive(floor, load, start, station, lines):
-    x, y, heading = start["x"], start["y"], start["heading"]
-    assert lines[0] == f"start at ({x}, {y}) facing {heading}"
-    for line in lines[1:]:
-        if line.startswith("turn to face "):
-            floor.check_turn(load, x, y)
-            heading = line.split()[-1]
+def pose_at(place):
+    return place["x"], place["y"], place["heading"]
+
+
+def counted(count):
+    return "1 station" if count == 1 else f"{count} stations"
+
+
+def expect_line(lines, expected):
+    line = lines.popleft()
+    assert line == expected, f"expected {expected!r}, but got {line!r}"
+
+
+def read_route(lines, indent, robot, station):
+    """Follows the words, and expects them to lead to the station without touching anything."""
+    x, y, heading = robot.start
+    expect_line(lines, f"{indent}start at ({x}, {y}) facing {heading}")
+    route = [robot.start]
+    while lines[0].startswith(indent):
+        line = lines.popleft()
+        if turn := re.fullmatch(indent + r"turn to face (\w+)", line):
+            heading = turn[1]
+        else:
+            move, length, to = re.fullmatch(indent + r"(\w+ \w+) (\d+) mm to (.*)", line).groups()
+            dx, dy = [(1, 0), (0, 1), (-1, 0), (0, -1)][(HEADINGS.index(heading) + MOVES.index(move)) % 4]
+            x, y = x + dx * int(length), y + dy * int(length)
+            assert to == f"({x}, {y})"
+        route.append((x, y, heading))
+    assert route[-1] == pose_at(station) and robot.can_drive(route), (station, route)
+    return route
+
+
+def check_load(lines, layout, load):
+    """Returns each reachable station, with its route."""
+    robot, title, reached = Robot(layout, load, []), lines.popleft(), []
+    for station in layout["stations"]:
+        if lines[0].startswith(f"  {station['name']}: reachable"):
+            room = "room" if robot.can_turn(station["x"], station["y"]) else "no room"
+            expect_line(lines, f"  {station['name']}: reachable, with {room} to turn there")
+            reached.append((station, read_route(lines, "    ", robot, station)))
             continue
-        move, length, to = re.fullmatch(r"(\w+ \w+) (\d+) mm to (.*)", line).groups()
-        dx, dy = [(1, 0), (0, 1), (-1, 0), (0, -1)][(HEADINGS.index(heading) + MOVES.index(move)) % 4]
-        end = (x + dx * int(length), y + dy * int(length))
-        assert to == str(end)
-        floor.check_sweep(load, heading, [(x, y), end])
-        x, y = end
-    assert (x, y, heading) == (station["x"], station["y"], station["heading"])
+        if not robot.fits(*robot.start):
+            reason = "doesn't fit at the start"
+        elif robot.fits(*pose_at(station)):
+            reason = "fits there but has no route"
+        else:
+            reason = "doesn't fit there"
+        expect_line(lines, f"  {station['name']}: unreachable, the load {reason}")
+        assert robot.is_shut_off(station), station
+    assert title == f"Load {load['name']}: reaches {len(reached)} of {counted(len(layout['stations']))}"
+    return reached
+
+
+def check_impacts(lines, layout, load, reached, proposed):
+    robot, title, lost_count = Robot(layout, load, proposed), lines.popleft(), 0
+    for station, route in reached:
+        if robot.can_drive(route):
+            continue
+        if lines[0] == f"    {station['name']}: cut off":
+            lines.popleft()
+            assert robot.is_shut_off(station), station
+            lost_count += 1
+        else:
+            expect_line(lines, f"    {station['name']}: still reachable, by another route")
+            read_route(lines, "      ", robot, station)
+    assert title == f"  Load {load['name']}: loses {counted(lost_count)}"
 
 
 def check_report(layout, report):
-    """Returns how many routes it drove."""
-    floor = Floor(layout)
-    named = {item["name"]: item for kind in ["loads", "stations", "proposals"] for item in layout[kind]}
-    route_count = 0
-    for line, steps in re.findall(r"^ *(\S.*)\n((?: +(?:start|drive|slide|turn) .*\n)*)", report, re.M):
-        title = line.split(":")[0].split()
-        if title[0] == "Load":
-            load = named[title[1]]
-        elif title[0] == "Proposal":
-            floor.proposed = named[title[1]]["obstacles"]
-        elif title[0] == "All":
-            floor.proposed = [each for proposal in layout["proposals"] for each in proposal["obstacles"]]
-        elif " reachable" in line:
-            drive(floor, load, layout["start"], named[title[0]], [step.strip() for step in steps.splitlines()])
-            route_count += 1
-    return route_count
+    lines, reached = deque(report.split("\n")), []
+    for load in layout["loads"]:
+        reached.append(check_load(lines, layout, load))
+        expect_line(lines, "")
+
+    changes = [(f"Proposal {proposal['name']}:", proposal["obstacles"]) for proposal in layout["proposals"]]
+    changes.append(("All proposals together:", [each for _, added in changes for each in added]))
+    for title, proposed in changes:
+        expect_line(lines, title)
+        for load, routes in zip(layout["loads"], reached):
+            check_impacts(lines, layout, load, routes, proposed)
+        expect_line(lines, "")
+    assert not lines
 
 
 layout = make_layout()
@@ -140,5 +289,10 @@ with open("large.json", "w") as file:
     json.dump(layout, file)
 report = subprocess.run([os.environ["PROGRAM"], "large.json"], check=True, stdout=subprocess.PIPE, text=True).stdout
 assert "Load empty: reaches 200 of 200 stations" in report
-assert "    s0: cut off" in report and "by another route" in report
-assert check_report(layout, report) > 200
+for words in ["s0: cut off", "s1: cut off", "by another route", "no room to turn", "doesn't fit there", "has no route"]:
+    assert words in report, words
+check_report(layout, report)
+
+# A flood that found nothing would agree with any "unreachable", so try it where a route needs a turn.
+near_start = {"x": PITCH, "y": 2500, "heading": "north"}
+assert not Robot(layout, layout["loads"][2], []).is_shut_off(near_start)
