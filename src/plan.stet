@@ -47,7 +47,10 @@ pub spec fn Plan.is_impact(self, changed: Room, trip: Trip, impact: Impact) -> B
     :same_route => was_reachable
       and trip.route is some(route)
       and leads_to(changed, @footprint, @start, trip.goal, route)
-    :detour(route) => was_reachable and leads_to(changed, @footprint, @start, trip.goal, route)
+    :detour(detour) => was_reachable
+      and trip.route is some(route)
+      and not leads_to(changed, @footprint, @start, trip.goal, route)
+      and leads_to(changed, @footprint, @start, trip.goal, detour)
     :cut_off => was_reachable and not is_still_reachable
   }
 }

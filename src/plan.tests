@@ -23,6 +23,7 @@ test "a post cuts off what the model loses, and opens nothing" {
       :cut_off => expect not reachable.has(target)
       :same_route => model.expect_clear(plan.trips[i].route else [])
       :detour(route) => {
+        expect not model.is_clear(plan.trips[i].route else [])
         expect route.first() == scene.start and route.last() == target
         model.expect_clear(route)
       }

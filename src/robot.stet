@@ -80,6 +80,12 @@ pub fn Footprint.forbidden_area(self, heading: Heading, obstacle: Rect) -> Rect 
 
 // All the floor that the footprint passes over while its pivot is somewhere in `path`.
 pub fn Footprint.swept_area(self, heading: Heading, path: Rect) -> Rect {
+  // It's no larger than that: from somewhere on the path, the footprint touches whatever it meets.
+  claim every obstacle: Rect {
+    at = path.nearest_to(Point { x: obstacle.west, y: obstacle.south })
+    if result.meets(obstacle) { @touches(Pose { at, heading }, obstacle) }
+  }
+
   outline = @outline(heading)
   Rect {
     west: path.west + outline.west,

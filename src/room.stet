@@ -66,10 +66,16 @@ pub proof fn stays_on_the_floor(room: Room, footprint: Footprint, pose: Pose, po
 
 // Whether the robot may stand with its pivot at every point of `path`.
 pub fn Room.is_clear_along(self, footprint: Footprint, heading: Heading, path: Rect) -> Bool {
-  claim if result {
-    every at: Point {
-      if path.has(at) { @may_stand(footprint, Pose { at, heading }) }
-    }
+  claim result == every at: Point {
+    if path.has(at) { @may_stand(footprint, Pose { at, heading }) }
+  }
+
+  // If the path leaves the floor, one of these corners shows it.
+  spec south_west = Pose { at: Point { x: path.west, y: path.south }, heading }
+  spec north_east = Pose { at: Point { x: path.east, y: path.north }, heading }
+  prove path.has(south_west.at) and path.has(north_east.at)
+  prove if @may_stand(footprint, south_west) and @may_stand(footprint, north_east) {
+    @floor.encloses(path)
   }
 
   @floor.encloses(path) and @barriers.meeting(footprint.swept_area(heading, path)).is_empty()

@@ -49,7 +49,7 @@ pub spec fn is_route(room: Room, footprint: Footprint, start: Pose, poses: [Pose
 }
 
 fn can_step(room: Room, footprint: Footprint, from: Pose, to: Pose) -> Bool {
-  claim if result { is_step(room, footprint, from, to) }
+  claim result == is_step(room, footprint, from, to)
 
   if from.heading != to.heading {
     return from.at == to.at
@@ -62,7 +62,7 @@ fn can_step(room: Room, footprint: Footprint, from: Pose, to: Pose) -> Bool {
 }
 
 pub fn can_follow(room: Room, footprint: Footprint, start: Pose, poses: [Pose]) -> Bool {
-  claim if result { is_route(room, footprint, start, poses) }
+  claim result == is_route(room, footprint, start, poses)
 
   if poses.first() != start or not room.can_stand(footprint, start) { return false }
   for i in 1..poses.size {
