@@ -11,7 +11,15 @@ pub fn FreeArea.nearest_to(self, point: Point) -> Pose {
   Pose { at: @rect.nearest_to(point), heading: @heading }
 }
 
+// Whether the robot may stand everywhere in the area.
+pub spec fn FreeArea.is_free(self, room: Room, footprint: Footprint) -> Bool {
+  every at: Point {
+    if @rect.has(at) { room.may_stand(footprint, Pose { at, heading: @heading }) }
+  }
+}
+
 pub fn free_areas(room: Room, footprint: Footprint) -> List<FreeArea> {
+  claim every area in result { area.is_free(room, footprint) }
   claim every pose: Pose {
     if room.may_stand(footprint, pose) {
       any area in result { area.has(pose) }
@@ -25,6 +33,7 @@ pub fn free_areas(room: Room, footprint: Footprint) -> List<FreeArea> {
 }
 
 fn facing(room: Room, footprint: Footprint, heading: Heading) -> List<FreeArea> {
+  claim every area in result { area.is_free(room, footprint) }
   claim every at: Point {
     if room.may_stand(footprint, Pose { at, heading }) {
       any area in result { area.has(Pose { at, heading }) }
@@ -39,8 +48,13 @@ spec fn is_in_any(at: Point, rects: [Rect]) -> Bool {
   any rect in rects { rect.has(at) }
 }
 
+spec fn is_apart(rect: Rect, holes: [Rect]) -> Bool {
+  every hole in holes { not hole.meets(rect) }
+}
+
 // Rectangles that make up the part of `region` that's in none of `holes`.
 fn uncovered(region: Rect, holes: [Rect]) -> List<Rect> {
+  claim every rect in result { region.encloses(rect) and is_apart(rect, holes) }
   claim every at: Point {
     if region.has(at) and not is_in_any(at, holes) { is_in_any(at, result) }
   }
@@ -51,6 +65,7 @@ fn uncovered(region: Rect, holes: [Rect]) -> List<Rect> {
   pieces = split(region, inside)
   var rects = List<Rect>()
   for done, piece in pieces {
+    invariant every rect in rects { region.encloses(rect) and is_apart(rect, inside) }
     invariant every at: Point {
       if is_in_any(at, pieces[..done]) and not is_in_any(at, inside) { is_in_any(at, rects) }
     }

@@ -7,6 +7,7 @@ import ./room { Room }
 // A point of `region` where the whole circle is clear. It's near `wanted`, but may not be the
 // nearest.
 pub fn turning_spot(room: Room, circle: Circle, region: Rect, wanted: Point) -> Point? {
+  claim if result is some(spot) { region.has(spot) and room.may_turn(circle, spot) }
   claim if result is none {
     every at: Point {
       if region.has(at) { not room.may_turn(circle, at) }
@@ -29,6 +30,7 @@ spec fn is_blocked(circle: Circle, at: Point, barriers: [Rect]) -> Bool {
 // blocks and tries the rest. Each cut halves a side, so the recursion is never more than about 60
 // deep.
 fn clear_center(circle: Circle, barriers: [Rect], region: Rect, wanted: Point) -> Point? {
+  claim if result is some(spot) { region.has(spot) and not is_blocked(circle, spot, barriers) }
   claim if result is none {
     every at: Point {
       if region.has(at) { is_blocked(circle, at, barriers) }
@@ -55,8 +57,14 @@ fn clear_center(circle: Circle, barriers: [Rect], region: Rect, wanted: Point) -
 
 // Bisects between a clear point and a blocked one, to save the robot a needless trip.
 fn moved_toward(room: Room, circle: Circle, spot: Point, wanted: Point) -> Point {
+  proved require room.may_turn(circle, spot)
+  claim room.may_turn(circle, result) and Rect.spanning(spot, wanted).has(result)
+
   var clear = spot, blocked = wanted
   loop {
+    invariant room.may_turn(circle, clear)
+    invariant Rect.spanning(spot, wanted).has(clear) and Rect.spanning(spot, wanted).has(blocked)
+
     middle = Rect.spanning(clear, blocked).center()
     if middle == clear or middle == blocked { return clear }
     if room.can_turn(circle, middle) { clear = middle } else { blocked = middle }
