@@ -1,5 +1,7 @@
 // A route is a list of poses. Each is reached from the one before by a straight move along an axis,
 // or by a turn on the spot.
+part proofs/route
+
 import ./circle { Circle }
 import ./geometry { Point, Rect }
 import ./robot { Footprint, Heading, Pose }
@@ -72,12 +74,44 @@ pub fn can_follow(room: Room, footprint: Footprint, start: Pose, poses: [Pose]) 
   true
 }
 
-// Makes a route from the first waypoint to the last, and skips those that it doesn't need. There
-// has to be one of `simple_ways` from each waypoint to the next.
+// Whether the robot can move to `corner` and on to `to.at`, and then turn there if it has to.
+pub spec fn is_hop_by(
+  room: Room,
+  footprint: Footprint,
+  from: Pose,
+  corner: Point,
+  to: Pose,
+) -> Bool {
+  (bend, arrival) = (Pose { ..from, at: corner }, Pose { ..from, at: to.at })
+  is_step(room, footprint, from, bend)
+    and is_step(room, footprint, bend, arrival)
+    and is_step(room, footprint, arrival, to)
+}
+
+// Whether two moves and a turn, in that order, lead from one pose to the other.
+pub spec fn is_hop(room: Room, footprint: Footprint, from: Pose, to: Pose) -> Bool {
+  opaque
+  is_hop_by(room, footprint, from, Point { x: to.at.x, y: from.at.y }, to)
+    or is_hop_by(room, footprint, from, Point { x: from.at.x, y: to.at.y }, to)
+}
+
+pub spec fn are_waypoints(room: Room, footprint: Footprint, poses: [Pose]) -> Bool {
+  poses.size > 0
+    and room.may_stand(footprint, poses[0])
+    and every i in 1..poses.size { is_hop(room, footprint, poses[i - 1], poses[i]) }
+}
+
+// Makes a route from the first waypoint to the last, and skips those that it doesn't need.
 pub fn straightened(room: Room, footprint: Footprint, waypoints: [Pose]) -> List<Pose> {
+  proved require are_waypoints(room, footprint, waypoints)
+  claim is_route(room, footprint, waypoints[0], result), result.last() == waypoints.last()
+
   // The corners that one pass adds are waypoints for the next, which may find more shortcuts.
   var poses = with_shortcuts(room, footprint, waypoints)
   loop {
+    invariant is_route(room, footprint, waypoints[0], poses), poses.last() == waypoints.last()
+
+    proof route_is_waypoints(room, footprint, poses)
     again = with_shortcuts(room, footprint, poses)
     if again.size >= poses.size { return poses }
     poses = again
@@ -85,11 +119,25 @@ pub fn straightened(room: Room, footprint: Footprint, waypoints: [Pose]) -> List
 }
 
 fn with_shortcuts(room: Room, footprint: Footprint, waypoints: [Pose]) -> List<Pose> {
+  proved require are_waypoints(room, footprint, waypoints)
+  claim is_route(room, footprint, waypoints[0], result), result.last() == waypoints.last()
+
   var poses: List<Pose> = [waypoints[0]]
   var at = 0
   while at < waypoints.size - 1 {
+    invariant 0 <= at < waypoints.size
+    invariant is_route(room, footprint, waypoints[0], poses), poses.last() == waypoints[at]
+
     (way, next) = farthest_shortcut(room, footprint, waypoints, at)
-    for pose in way { extend(edit poses, pose) }
+    for done, pose in way {
+      invariant is_route(room, footprint, waypoints[0], poses)
+      invariant poses.last() == way[max(done - 1, 0)]
+
+      spec before = poses
+      extend(edit poses, pose)
+      proof extending_keeps_route(room, footprint, before, pose)
+    }
+
     at = next
   }
 
@@ -107,8 +155,15 @@ fn farthest_shortcut(
   waypoints: [Pose],
   at: Size,
 ) -> (List<Pose>, Size) {
+  proved require at + 1 < waypoints.size, is_hop(room, footprint, waypoints[at], waypoints[at + 1])
+  claim at < result.1 < waypoints.size
+  claim is_route(room, footprint, waypoints[at], result.0), result.0.last() == waypoints[result.1]
+
   from = waypoints[at]
   for next in reverse at + 1..min(at + 1 + look_ahead, waypoints.size) {
+    // The very next waypoint is a hop away, so the loop never gets past it.
+    invariant next > at + 1
+
     ways = simple_ways(from, waypoints[next]).filter(way => can_follow(room, footprint, from, way))
     if ways.min_by(way => awkwardness(way)) is some(way) { return (way, next) }
   }
@@ -118,6 +173,8 @@ fn farthest_shortcut(
 
 // The ways that take at most two moves and one turn, whether or not they're clear.
 fn simple_ways(from: Pose, to: Pose) -> List<List<Pose>> {
+  claim every way in result { way.last() == to }
+
   var ways = List<List<Pose>>()
   for corner in [Point { x: to.at.x, y: from.at.y }, Point { x: from.at.x, y: to.at.y }] {
     (before_turn, after_turn) = (Pose { ..from, at: corner }, Pose { ..to, at: corner })
@@ -144,6 +201,8 @@ fn awkwardness(way: [Pose]) -> Int {
 // Adds a pose. Two moves along one line become one, or none if they cancel out, and so do two
 // turns.
 fn extend(edit poses: List<Pose>, next: Pose) {
+  claim poses == extended(old poses, next)
+
   if poses is [.., before, last] and is_one_step(before, last, next) { _ = poses.pop() }
   if poses.last() != next { poses.push(next) }
 }
