@@ -2,7 +2,15 @@
 import ./robot { Pose }
 
 // The cheapest way that's known into an area. `previous` is none for the start's area.
-pub data Visit { entry: Pose, cost: Int, previous: Size? }
+pub data Visit {
+  entry: Pose,
+  cost: Int,
+  previous: Size?,
+  depth: ProofOnly<Depth> = proof_only(Depth { links: 0 }),
+}
+
+// How many links lead back to the start. Costs may tie, so they can't show that there's no cycle.
+pub spec data Depth { links: Int }
 
 data Queued { cost: Int, area: Size }
 
@@ -14,6 +22,14 @@ pub type Frontier {
   queue: Heap<Queued>,
 }
   claim @is_done.size == @visits.size
+
+  claim every area in 0..@visits.size {
+    if @is_done[area] { @visits[area] is not none }
+  }
+
+  claim every queued in @queue.items() {
+    queued.area < @visits.size and @visits[queued.area] is not none
+  }
 
   // No area that was visited is forgotten.
   claim every area in 0..@visits.size {
@@ -27,6 +43,7 @@ spec fn is_queued(area: Int, queue: [Queued]) -> Bool {
 pub fn Frontier.new(area_count: Size) -> Frontier {
   claim result.visits.size == area_count
   claim every is_done in result.is_done { not is_done }
+  claim every visit in result.visits { visit is none }
 
   Frontier {
     visits: List.filled(area_count, none),
@@ -43,9 +60,8 @@ pub fn Frontier.wants(self, area: Size, cost: Int) -> Bool {
 pub fn Frontier.offer(edit self, area: Size, visit: Visit) {
   claim @is_done == old @is_done
   claim @visits[area] is not none
-  claim every other in 0..@visits.size {
-    if (old @visits)[other] is not none { @visits[other] is not none }
-  }
+  claim identical(@visits, old @visits)
+    or (not @is_done[area] and identical(@visits, (old @visits).with_item_at(area, some(visit))))
 
   if not @wants(area, visit.cost) { return }
   @visits[area] = visit
@@ -54,7 +70,7 @@ pub fn Frontier.offer(edit self, area: Size, visit: Visit) {
 
 // Marks the cheapest area that's left as done, and returns it.
 pub fn Frontier.next(edit self) -> Size? {
-  claim @visits == old @visits
+  claim identical(@visits, old @visits)
   claim every area in 0..@visits.size { @is_done[area] == ((old @is_done)[area] or result == area) }
   claim if result is some(area) { area < @visits.size }
   claim if result is none {

@@ -1,14 +1,16 @@
 // Links the free areas, and searches them for all that the robot can reach from its start.
-part proofs/reach
+part proofs/reach, proofs/waypoints
 
 import ./circle { Circle }
 import ./free_areas { FreeArea, free_areas }
-import ./frontier { Frontier, Visit }
+import ./frontier { Depth, Frontier, Visit }
 import ./geometry { Point, Rect }
 import ./rect_index { RectIndex, z_order }
 import ./robot { Footprint, Heading, Pose }
 import ./room { Room }
-import ./route { can_follow, is_between, is_route, is_step, straightened }
+import ./route {
+  are_waypoints, can_follow, is_between, is_hop, is_hop_by, is_route, is_step, straightened,
+}
 import ./turning { turning_spot }
 
 // Where the robot has to get to. With no heading, any will do.
@@ -46,6 +48,7 @@ pub type Reach {
 }
   claim is_index_of(@index, @areas), @visits.size == @areas.size
   claim is_complete(@room, @footprint, @start, @areas, @visits)
+  claim are_free(@room, @footprint, @areas), lead_back(@room, @footprint, @start, @areas, @visits)
 
 pub fn Reach.explore(take room: Room, footprint: Footprint, start: Pose) -> Reach {
   claim identical(result.room, old room), result.footprint == footprint, result.start == start
@@ -65,8 +68,9 @@ fn search(
   areas: [FreeArea],
   index: RectIndex,
 ) -> List<Visit?> {
-  proved require is_index_of(index, areas)
+  proved require is_index_of(index, areas), are_free(room, footprint, areas)
   claim result.size == areas.size
+  claim lead_back(room, footprint, start, areas, result)
   claim if any area in areas { area.has(start) } { is_visited(areas, result, start) }
   claim every area in 0..areas.size {
     if result[area] is not none { is_expanded(room, footprint, areas, result, area) }
@@ -78,11 +82,12 @@ fn search(
   }
 
   while frontier.next() is some(here) {
+    invariant is_sound(room, footprint, start, areas, frontier)
     invariant every area in 0..areas.size {
       if frontier.is_done[area] { is_expanded(room, footprint, areas, frontier.visits, area) }
     }
 
-    expand(edit frontier, room, footprint, areas, index, here)
+    expand(edit frontier, room, footprint, proof_only(start), areas, index, here)
   }
 
   frontier.visits
@@ -92,16 +97,19 @@ fn expand(
   edit frontier: Frontier,
   room: Room,
   footprint: Footprint,
+  start: ProofOnly<Pose>,
   areas: [FreeArea],
   index: RectIndex,
   here: Size,
 ) {
   proved require is_index_of(index, areas), frontier.visits.size == areas.size, here < areas.size
-  claim keeps_visits(old frontier, frontier)
+  proved require are_free(room, footprint, areas), frontier.is_done[here]
+  proved require is_sound(room, footprint, start, areas, frontier)
+  claim keeps_visits(old frontier, frontier), is_sound(room, footprint, start, areas, frontier)
   claim is_expanded(room, footprint, areas, frontier.visits, here)
 
   for next in index.meeting(areas[here].rect.grown(1, 1)) {
-    try_crossing(edit frontier, room, footprint, areas, here, next)
+    try_crossing(edit frontier, room, footprint, start, areas, here, next)
   }
 }
 
@@ -109,12 +117,15 @@ fn try_crossing(
   edit frontier: Frontier,
   room: Room,
   footprint: Footprint,
+  start: ProofOnly<Pose>,
   areas: [FreeArea],
   here: Size,
   next: Size,
 ) {
   proved require frontier.visits.size == areas.size, here < areas.size, next < areas.size
-  claim keeps_visits(old frontier, frontier)
+  proved require are_free(room, footprint, areas), frontier.is_done[here]
+  proved require is_sound(room, footprint, start, areas, frontier)
+  claim keeps_visits(old frontier, frontier), is_sound(room, footprint, start, areas, frontier)
   claim if are_linked(room, footprint, areas[here], areas[next]) {
     frontier.visits[next] is not none
   }
@@ -126,21 +137,34 @@ fn try_crossing(
   if not frontier.wants(next, least_cost) { return }
 
   entry = crossing(room, footprint, areas[here], areas[next], visit.entry.at) else return
-  frontier.offer(next, Visit { entry, cost: cost_after(visit, footprint, entry), previous: here })
+  frontier.offer(next, Visit {
+    entry,
+    cost: cost_after(visit, footprint, entry),
+    previous: here,
+    depth: proof_only(Depth { links: visit.depth.links + 1 }),
+  })
 }
 
 // Where a robot that's at `at` in one area can enter another, by driving over an edge that they
 // share, or by turning where they overlap.
 fn crossing(room: Room, footprint: Footprint, from: FreeArea, to: FreeArea, at: Point) -> Pose? {
+  proved require from.is_free(room, footprint), to.is_free(room, footprint), from.rect.has(at)
   claim if result is none { not are_linked(room, footprint, from, to) }
+  claim if result is some(entry) {
+    to.has(entry) and is_hop(room, footprint, Pose { at, heading: from.heading }, entry)
+  }
 
   if from.heading == to.heading {
     shares_edge = from.rect.grown(1, 0).meets(to.rect) or from.rect.grown(0, 1).meets(to.rect)
-    return if shares_edge { to.nearest_to(at) } else { none }
+    if not shares_edge { return none }
+    entry = to.nearest_to(at)
+    proof hop_over_edge(room, footprint, from, to, at, entry)
+    return entry
   }
 
   if not from.rect.meets(to.rect) { return none }
   spot = try turning_spot(room, Circle.around(footprint), from.rect.intersection(to.rect), at)
+  proof hop_within(room, footprint, from, at, Pose { at: spot, heading: to.heading })
   Pose { at: spot, heading: to.heading }
 }
 
@@ -158,6 +182,7 @@ pub fn Reach.route_to(self, goal: Goal) -> List<Pose>? {
 
   last = try @cheapest_area_at(goal)
   poses = straightened(@room, @footprint, @waypoints(last, goal.at))
+  prove leads_to(@room, @footprint, @start, goal, poses)
   is_at_goal = poses.last() is some(end) and end.at == goal.at and goal.accepts(end.heading)
   if not (is_at_goal and can_follow(@room, @footprint, @start, poses)) {
     panic("a planned route is clear, and ends at its goal")
@@ -169,6 +194,13 @@ pub fn Reach.route_to(self, goal: Goal) -> List<Pose>? {
 fn Reach.visit(self, area: Size) -> Visit { @visits[area] else panic("the area was visited") }
 
 fn Reach.cheapest_area_at(self, goal: Goal) -> Size? {
+  claim if result is some(area) {
+    area < @areas.size
+      and @visits[area] is not none
+      and @areas[area].rect.has(goal.at)
+      and goal.accepts(@areas[area].heading)
+  }
+
   claim if result is none {
     every pose: Pose {
       if pose.at == goal.at and goal.accepts(pose.heading) { not is_visited(@areas, @visits, pose) }
@@ -182,9 +214,23 @@ fn Reach.cheapest_area_at(self, goal: Goal) -> Size? {
 
 // The poses where the search entered each area on its way to `end`, which is in the area `last`.
 fn Reach.waypoints(self, last: Size, end: Point) -> List<Pose> {
+  proved require last < @areas.size, @visits[last] is not none, @areas[last].rect.has(end)
+  claim are_waypoints(@room, @footprint, result), result[0] == @start
+  claim result.last() == Pose { at: end, heading: @areas[last].heading }
+
   var backward: List<Pose> = [Pose { at: end, heading: @areas[last].heading }]
   var visit = @visit(last)
+  spec var area = last
+  proof hop_within(@room, @footprint, @areas[last], visit.entry.at, backward[0])
   while visit.previous is some(previous) {
+    invariant 0 <= area < @areas.size, identical(@visits[area], some(visit))
+    invariant backward.size > 0, backward[0] == Pose { at: end, heading: @areas[last].heading }
+    invariant is_hop(@room, @footprint, visit.entry, backward[backward.size - 1])
+    invariant every i in 1..backward.size {
+      is_hop(@room, @footprint, backward[i], backward[i - 1])
+    }
+
+    spec area = previous
     backward.push(visit.entry)
     visit = @visit(previous)
   }
