@@ -59,6 +59,8 @@ fn uncovered(region: Rect, holes: [Rect]) -> List<Rect> {
     if region.has(at) and not is_in_any(at, holes) { is_in_any(at, result) }
   }
 
+  decreases region.width_plus_depth()
+
   inside = holes.filter(hole => hole.meets(region))
   if inside.is_empty() { return [region] }
 
@@ -82,6 +84,9 @@ const few_holes = 4
 // Halves the region if that shares out its holes, and otherwise cuts one hole out. Cutting alone
 // would leave slivers as long as the floor, each of which overlaps many areas of other headings.
 fn split(region: Rect, holes: [Rect]) -> List<Rect> {
+  proved require holes.size > 0, every hole in holes { hole.meets(region) }
+  claim every piece in result { piece.width_plus_depth() < region.width_plus_depth() }
+
   if holes.size > few_holes {
     halves = region.halves()
     if halves.all(half => 4 * holes.count(hole => hole.meets(half)) < 3 * holes.size) {

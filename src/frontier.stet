@@ -52,6 +52,8 @@ pub fn Frontier.new(area_count: Size) -> Frontier {
   }
 }
 
+pub spec fn Frontier.count_left(self) -> Int { @is_done.count(is_done => not is_done) }
+
 // Whether a visit at this cost would be the area's best so far.
 pub fn Frontier.wants(self, area: Size, cost: Int) -> Bool {
   if @visits[area] is some(known) { not @is_done[area] and cost < known.cost } else { true }
@@ -72,7 +74,10 @@ pub fn Frontier.offer(edit self, area: Size, visit: Visit) {
 pub fn Frontier.next(edit self) -> Size? {
   claim identical(@visits, old @visits)
   claim every area in 0..@visits.size { @is_done[area] == ((old @is_done)[area] or result == area) }
-  claim if result is some(area) { area < @visits.size }
+  claim if result is some(area) {
+    area < @visits.size and @count_left() < (old self).count_left()
+  }
+
   claim if result is none {
     every area in 0..@visits.size {
       if @visits[area] is not none { @is_done[area] }

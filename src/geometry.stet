@@ -26,6 +26,9 @@ pub fn Rect.meets(self, other: Rect) -> Bool {
   @west <= other.east and other.west <= @east and @south <= other.north and other.south <= @north
 }
 
+// Every cut makes this smaller, which is why cutting comes to an end.
+pub spec fn Rect.width_plus_depth(self) -> Int { @east - @west + @north - @south }
+
 pub fn Rect.center(self) -> Point {
   claim @has(result)
 
@@ -71,6 +74,7 @@ pub fn Rect.intersection(self, other: Rect) -> Rect {
 pub fn Rect.without(self, hole: Rect) -> List<Rect> {
   require @meets(hole)
   claim every piece in result { @encloses(piece) and not piece.meets(hole) }
+  claim every piece in result { piece.width_plus_depth() < @width_plus_depth() }
   claim every point: Point {
     if @has(point) and not hole.has(point) {
       any piece in result { piece.has(point) }

@@ -87,6 +87,8 @@ fn search(
       if frontier.is_done[area] { is_expanded(room, footprint, areas, frontier.visits, area) }
     }
 
+    decreases frontier.count_left()
+
     expand(edit frontier, room, footprint, proof_only(start), areas, index, here)
   }
 
@@ -221,16 +223,22 @@ fn Reach.waypoints(self, last: Size, end: Point) -> List<Pose> {
   var backward: List<Pose> = [Pose { at: end, heading: @areas[last].heading }]
   var visit = @visit(last)
   spec var area = last
+  spec var links = visit.depth.links
   proof hop_within(@room, @footprint, @areas[last], visit.entry.at, backward[0])
   while visit.previous is some(previous) {
     invariant 0 <= area < @areas.size, identical(@visits[area], some(visit))
+    invariant links == visit.depth.links
     invariant backward.size > 0, backward[0] == Pose { at: end, heading: @areas[last].heading }
     invariant is_hop(@room, @footprint, visit.entry, backward[backward.size - 1])
     invariant every i in 1..backward.size {
       is_hop(@room, @footprint, backward[i], backward[i - 1])
     }
 
+    // Without this, a cycle would also count as ending, once `backward` had used up the memory.
+    decreases links
+
     spec area = previous
+    spec links = @visit(previous).depth.links
     backward.push(visit.entry)
     visit = @visit(previous)
   }

@@ -9,6 +9,8 @@ import ./room { Room }
 import ./route { direction }
 
 pub fn report(layout: Layout) -> Text {
+  claim terminates
+
   room = Room.new(layout.floor.rect(), rects(layout.obstacles))
   goals = layout.stations.map(station => station.goal())
   plans = layout.loads.map(load => Plan.new(room, load.footprint(), layout.start.pose(), goals))

@@ -37,6 +37,8 @@ fn clear_center(circle: Circle, barriers: [Rect], region: Rect, wanted: Point) -
     }
   }
 
+  decreases region.width_plus_depth()
+
   middle = region.center()
   bounds = circle.bounds(region)
   nearby = barriers.filter(barrier => barrier.meets(bounds))
@@ -64,6 +66,7 @@ fn moved_toward(room: Room, circle: Circle, spot: Point, wanted: Point) -> Point
   loop {
     invariant room.may_turn(circle, clear)
     invariant Rect.spanning(spot, wanted).has(clear) and Rect.spanning(spot, wanted).has(blocked)
+    decreases Rect.spanning(clear, blocked).width_plus_depth()
 
     middle = Rect.spanning(clear, blocked).center()
     if middle == clear or middle == blocked { return clear }
