@@ -6,7 +6,11 @@ pub data Point { x: Int, y: Int }
 pub data Rect { west: Int, south: Int, east: Int, north: Int } where west <= east and south <= north
 
 // The length of a trip that follows the axes.
-pub fn Point.distance_to(self, other: Point) -> Int { (@x - other.x).abs() + (@y - other.y).abs() }
+pub fn Point.distance_to(self, other: Point) -> Int {
+  claim result == max(@x - other.x, other.x - @x) + max(@y - other.y, other.y - @y)
+
+  (@x - other.x).abs() + (@y - other.y).abs()
+}
 
 // The smallest rectangle that has both points.
 pub fn Rect.spanning(a: Point, b: Point) -> Rect {

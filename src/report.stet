@@ -5,7 +5,7 @@ import ./layout { Block, Layout, Load }
 import ./plan { Plan }
 import ./reach { Goal }
 import ./robot { Heading, Pose }
-import ./room { Room }
+import ./room { Room, walls }
 import ./route { direction }
 
 pub fn report(layout: Layout) -> Text {
@@ -29,9 +29,33 @@ pub fn report(layout: Layout) -> Text {
   sections.join("\n")
 }
 
-fn rects(blocks: [Block]) -> List<Rect> { blocks.map(block => block.rect()) }
+fn rects(blocks: [Block]) -> List<Rect> {
+  claim every rect: Rect { result.has(rect) == is_among(rect, blocks) }
+
+  blocks.map(block => block.rect())
+}
+
+// Whether the plan is about this load, and about just the layout's floor, obstacles, start and
+// stations.
+spec fn is_plan_for(layout: Layout, load: Load, plan: Plan) -> Bool {
+  plan.room.floor == layout.floor.rect()
+    and (every rect: Rect {
+      plan.room.barriers.rects.has(rect)
+        == (is_among(rect, layout.obstacles) or walls(layout.floor.rect()).has(rect))
+    })
+    and plan.footprint == load.footprint()
+    and plan.start == layout.start.pose()
+    and plan.trips.size == layout.stations.size
+    and every i, station in layout.stations { plan.trips[i].goal == station.goal() }
+}
+
+spec fn is_among(rect: Rect, blocks: [Block]) -> Bool {
+  any block in blocks { block.rect() == rect }
+}
 
 fn load_section(layout: Layout, load: Load, plan: Plan) -> Text {
+  proved require is_plan_for(layout, load, plan)
+
   reached_count = plan.trips.count(trip => trip.route is not none)
   total = plan.trips.size.with_noun("station", "stations")
 
@@ -44,7 +68,7 @@ fn load_section(layout: Layout, load: Load, plan: Plan) -> Text {
       text.add("  {name}: reachable, with {turning} there\n")
       text.add(directions(route, "    "))
     } else {
-      text.add("  {name}: unreachable, {why_unreachable(plan, trip.goal)}\n")
+      text.add("  {name}: unreachable, {why_unreachable(plan, trip.goal).words}\n")
     }
   }
 
@@ -52,6 +76,9 @@ fn load_section(layout: Layout, load: Load, plan: Plan) -> Text {
 }
 
 fn impact_lines(layout: Layout, plans: [Plan], added: [Block]) -> Text {
+  proved require plans.size == layout.loads.size
+  proved require every i, load in layout.loads { is_plan_for(layout, load, plans[i]) }
+
   var text = ""
   for load_index, plan in plans {
     load = layout.loads[load_index]
@@ -74,17 +101,34 @@ fn impact_lines(layout: Layout, plans: [Plan], added: [Block]) -> Text {
   text
 }
 
-fn why_unreachable(plan: Plan, goal: Goal) -> Str {
+table Reason      | words: Str {
+  blocked_start   | "the load doesn't fit at the start"
+  blocked_station | "the load doesn't fit there"
+  no_route        | "the load fits there but has no route"
+}
+
+fn why_unreachable(plan: Plan, goal: Goal) -> Reason {
+  spec can_start = plan.room.may_stand(plan.footprint, plan.start)
+  spec can_end = any heading: Heading {
+    goal.accepts(heading) and plan.room.may_stand(plan.footprint, Pose { at: goal.at, heading })
+  }
+
+  claim match result {
+    :blocked_start => not can_start
+    :blocked_station => can_start and not can_end
+    :no_route => can_start and can_end
+  }
+
   fits_there = Heading.all.any(heading => {
     goal.accepts(heading) and plan.room.can_stand(plan.footprint, Pose { at: goal.at, heading })
   })
 
   if not plan.room.can_stand(plan.footprint, plan.start) {
-    "the load doesn't fit at the start"
+    :blocked_start
   } else if not fits_there {
-    "the load doesn't fit there"
+    :blocked_station
   } else {
-    "the load fits there but has no route"
+    :no_route
   }
 }
 

@@ -15,23 +15,19 @@ pub type Heading = east | north | west | south
 // Where the pivot is, and which way the front points.
 pub data Pose { at: Point, heading: Heading }
 
-// Whether the footprint covers the point that's `dx` to the east of its pivot and `dy` to the
-// north.
+// How far ahead of the robot, and how far to its left, is the point that's `dx` to the east of its
+// pivot and `dy` to the north.
+pub spec fn as_seen(heading: Heading, dx: Int, dy: Int) -> (Int, Int) {
+  match heading {
+    :east => (dx, dy)
+    :north => (dy, -dx)
+    :west => (-dx, -dy)
+    :south => (-dy, dx)
+  }
+}
+
 pub spec fn Footprint.covers(self, heading: Heading, dx: Int, dy: Int) -> Bool {
-  ahead = match heading {
-    :east => dx
-    :north => dy
-    :west => -dx
-    :south => -dy
-  }
-
-  leftward = match heading {
-    :east => dy
-    :north => -dx
-    :west => -dy
-    :south => dx
-  }
-
+  (ahead, leftward) = as_seen(heading, dx, dy)
   -@back <= ahead <= @front and -@right <= leftward <= @left
 }
 

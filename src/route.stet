@@ -4,7 +4,7 @@ part proofs/route
 
 import ./circle { Circle }
 import ./geometry { Point, Rect }
-import ./robot { Footprint, Heading, Pose }
+import ./robot { Footprint, Heading, Pose, as_seen }
 import ./room { Room }
 
 // The way that a move goes, as the robot sees it. These are in counterclockwise order.
@@ -16,6 +16,18 @@ pub table Direction | awkwardness: Int {
 }
 
 pub fn direction(from: Pose, to: Point) -> Direction {
+  // A robot that goes this way for the distance between the two ends up at `to`.
+  claim if from.at.x == to.x or from.at.y == to.y {
+    (dx, dy) = (to.x - from.at.x, to.y - from.at.y)
+    length = max(dx, -dx) + max(dy, -dy)
+    as_seen(from.heading, dx, dy) == match result {
+      :forward => (length, 0)
+      :left => (0, length)
+      :backward => (-length, 0)
+      :right => (0, -length)
+    }
+  }
+
   bearing: Heading = if to.x == from.at.x {
     if to.y > from.at.y { :north } else { :south }
   } else {
