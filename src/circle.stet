@@ -1,9 +1,10 @@
 // The circle that a footprint stays inside while it turns. Its radius is seldom a whole number, so
 // only the radius's square is kept, and every test compares squares.
-import ./geometry { Point, Rect }
+import ./geometry { Point, Rect, max_millimeters }
 import ./robot { Footprint, Heading, Pose, offset }
 
 pub type Circle { pub readonly radius_squared: Int } where radius_squared >= 0
+  claim @radius_squared <= 2 * max_millimeters * max_millimeters
 
 // The smallest circle about the pivot that encloses the footprint.
 pub fn Circle.around(footprint: Footprint) -> Circle {
@@ -44,6 +45,8 @@ fn gaps(point: Point, obstacle: Rect) -> (Int, Int) {
 }
 
 pub fn Circle.meets(self, center: Point, obstacle: Rect) -> Bool {
+  proved require center.is_in_range(), obstacle.is_in_range()
+  claim never panics
   claim result == @touches(center, obstacle)
 
   (dx, dy) = gaps(center, obstacle)
@@ -52,6 +55,8 @@ pub fn Circle.meets(self, center: Point, obstacle: Rect) -> Bool {
 
 // A rectangle that meets every obstacle that the circle touches from any of `centers`.
 pub fn Circle.bounds(self, centers: Rect) -> Rect {
+  proved require centers.is_in_range()
+  claim never panics
   claim every center: Point, obstacle: Rect {
     if centers.has(center) and @touches(center, obstacle) { result.meets(obstacle) }
   }
@@ -64,7 +69,8 @@ pub fn Circle.bounds(self, centers: Rect) -> Rect {
 // They all make up a rounded rectangle, and this is the part that reaches farthest on `center`'s
 // side.
 pub fn Circle.blocked_around(self, center: Point, obstacle: Rect) -> Rect {
-  proved require @touches(center, obstacle)
+  proved require center.is_in_range(), obstacle.is_in_range(), @touches(center, obstacle)
+  claim never panics
   claim result.has(center)
   claim every other: Point {
     if result.has(other) { @touches(other, obstacle) }
@@ -90,6 +96,8 @@ pub fn Circle.blocked_around(self, center: Point, obstacle: Rect) -> Rect {
 
 // How far the circle reaches to each side along a line that's `distance` from its center.
 fn Circle.half_chord(self, distance: Int) -> Int {
+  proved require length_squared(0, distance) <= @radius_squared
+  claim never panics
   claim length_squared(result, distance) <= @radius_squared
   claim every along: Int {
     if length_squared(along, distance) <= @radius_squared { along <= result }

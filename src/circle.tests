@@ -1,4 +1,4 @@
-import ./robot { max_millimeters }
+import ./geometry { max_millimeters }
 import ./samples { rect }
 
 const origin = Point { x: 0, y: 0 }

@@ -13,7 +13,7 @@ pub fn FreeArea.nearest_to(self, point: Point) -> Pose {
 
 // Whether the robot may stand everywhere in the area.
 pub spec fn FreeArea.is_free(self, room: Room, footprint: Footprint) -> Bool {
-  every at: Point {
+  room.floor.encloses(@rect) and every at: Point {
     if @rect.has(at) { room.may_stand(footprint, Pose { at, heading: @heading }) }
   }
 }
@@ -54,6 +54,7 @@ spec fn is_apart(rect: Rect, holes: [Rect]) -> Bool {
 
 // Rectangles that make up the part of `region` that's in none of `holes`.
 fn uncovered(region: Rect, holes: [Rect]) -> List<Rect> {
+  proved require region.is_in_range()
   claim every rect in result { region.encloses(rect) and is_apart(rect, holes) }
   claim every at: Point {
     if region.has(at) and not is_in_any(at, holes) { is_in_any(at, result) }
@@ -84,8 +85,10 @@ const few_holes = 4
 // Halves the region if that shares out its holes, and otherwise cuts one hole out. Cutting alone
 // would leave slivers as long as the floor, each of which overlaps many areas of other headings.
 fn split(region: Rect, holes: [Rect]) -> List<Rect> {
+  proved require region.is_in_range()
   proved require holes.size > 0, every hole in holes { hole.meets(region) }
   claim every piece in result { piece.width_plus_depth() < region.width_plus_depth() }
+  claim every piece in result { region.encloses(piece) }
 
   if holes.size > few_holes {
     halves = region.halves()

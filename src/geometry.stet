@@ -5,6 +5,21 @@ pub data Point { x: Int, y: Int }
 // A rectangle includes its edges, so it may be as thin as a line or as small as a point.
 pub data Rect { west: Int, south: Int, east: Int, north: Int } where west <= east and south <= north
 
+// A thousand kilometers. Within this, a squared distance always fits in an Int.
+pub const max_millimeters = 1_000_000_000
+
+pub spec fn Point.is_in_range(self) -> Bool {
+  -max_millimeters <= @x <= max_millimeters and -max_millimeters <= @y <= max_millimeters
+}
+
+pub spec fn Rect.is_in_range(self) -> Bool {
+  -max_millimeters <= min(@west, @south) and max(@east, @north) <= max_millimeters
+}
+
+pub spec fn are_in_range(rects: [Rect]) -> Bool {
+  every rect in rects { rect.is_in_range() }
+}
+
 // The length of a trip that follows the axes.
 pub fn Point.distance_to(self, other: Point) -> Int {
   claim result == max(@x - other.x, other.x - @x) + max(@y - other.y, other.y - @y)

@@ -1,8 +1,8 @@
 // The input file, and all that's checked as it's read.
 import json { Json }
-import ./geometry { Point, Rect }
+import ./geometry { Point, Rect, max_millimeters }
 import ./reach { Goal }
-import ./robot { Extent, Footprint, Heading, Pose, max_millimeters }
+import ./robot { Extent, Footprint, Heading, Pose }
 
 pub type Coordinate = Int where -max_millimeters <= it <= max_millimeters
 

@@ -1,5 +1,5 @@
 // One load's routes to the stations, and what new obstacles would do to them.
-import ./geometry { Rect }
+import ./geometry { Rect, are_in_range }
 import ./reach { Goal, Reach, is_reachable, leads_to }
 import ./robot { Footprint, Pose }
 import ./room { Room }
@@ -98,6 +98,7 @@ pub proof fn adding_obstacles_never_helps(
   start: Pose,
   goals: [Goal],
 ) {
+  require floor.is_in_range(), are_in_range(more)
   require every obstacle in fewer { more.has(obstacle) }
   claim if Plan.new(Room.new(floor, fewer), footprint, start, goals) returns before {
     if Plan.new(Room.new(floor, more), footprint, start, goals) returns after {

@@ -1,6 +1,6 @@
 import random
+import ./geometry { max_millimeters }
 import ./model { Model }
-import ./robot { max_millimeters }
 import ./samples { SmallFootprint, SmallRect, points_of, pose, rect, scattered_scene, small_floor }
 
 // Compares every pose on the floor with the model, and drives each route.

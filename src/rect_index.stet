@@ -71,11 +71,18 @@ fn RectIndex.add_meeting(self, edit found: List<Size>, area: Rect, from: Size, t
 
 // A sort key that keeps nearby rectangles together, made by interleaving the bits of the center.
 pub fn z_order(rect: Rect) -> Int {
+  proved require rect.is_in_range()
+  claim never panics
+
   bits = 31
   center = rect.center()
   (x, y) = (center.x + (1 << (bits - 1)), center.y + (1 << (bits - 1)))
   var key = 0
-  for bit in reverse 0..bits { key = key * 4 + ((x >> bit) & 1) * 2 + ((y >> bit) & 1) }
+  for bit in reverse 0..bits {
+    invariant 0 <= key < 1 << (2 * (bits - bit))
+
+    key = key * 4 + ((x >> bit) & 1) * 2 + ((y >> bit) & 1)
+  }
 
   key
 }

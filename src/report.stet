@@ -1,6 +1,6 @@
 // Words the results for a reader.
 import ./circle { Circle }
-import ./geometry { Point, Rect }
+import ./geometry { Point, Rect, are_in_range }
 import ./layout { Block, Layout, Load }
 import ./plan { Plan }
 import ./reach { Goal }
@@ -30,6 +30,7 @@ pub fn report(layout: Layout) -> Text {
 }
 
 fn rects(blocks: [Block]) -> List<Rect> {
+  claim are_in_range(result)
   claim every rect: Rect { result.has(rect) == is_among(rect, blocks) }
 
   blocks.map(block => block.rect())

@@ -1,8 +1,5 @@
 // The loaded robot's shape, and when it touches one obstacle, standing or turning.
-import ./geometry { Point, Rect }
-
-// A thousand kilometers. Within this, a squared distance always fits in an Int.
-pub const max_millimeters = 1_000_000_000
+import ./geometry { Point, Rect, max_millimeters }
 
 pub type Extent = Int where 0 <= it <= max_millimeters
 

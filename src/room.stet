@@ -1,12 +1,13 @@
 // A floor with its obstacles, and the rules for where a robot may stand, drive and turn on it.
 import ./circle { Circle }
-import ./geometry { Point, Rect }
+import ./geometry { Point, Rect, are_in_range }
 import ./rect_index { RectIndex, z_order }
 import ./robot { Footprint, Heading, Pose }
 
 // The barriers are the obstacles and the floor's four edges, so walls need no rules of their own.
 pub type Room { pub readonly floor: Rect, pub readonly barriers: RectIndex }
   claim every wall in walls(@floor) { @barriers.rects.has(wall) }
+  claim @floor.is_in_range(), are_in_range(@barriers.rects)
 
 pub fn walls(floor: Rect) -> [Rect; 4] {
   [
@@ -18,6 +19,7 @@ pub fn walls(floor: Rect) -> [Rect; 4] {
 }
 
 pub fn Room.new(floor: Rect, obstacles: [Rect]) -> Room {
+  proved require floor.is_in_range(), are_in_range(obstacles)
   claim result.floor == floor
   claim every rect: Rect {
     result.barriers.rects.has(rect) == (obstacles.has(rect) or walls(floor).has(rect))
@@ -29,6 +31,7 @@ pub fn Room.new(floor: Rect, obstacles: [Rect]) -> Room {
 }
 
 pub fn Room.with_obstacles(self, added: [Rect]) -> Room {
+  proved require are_in_range(added)
   claim result.floor == @floor
   claim every rect: Rect {
     result.barriers.rects.has(rect) == (@barriers.rects.has(rect) or added.has(rect))
@@ -40,6 +43,8 @@ pub fn Room.with_obstacles(self, added: [Rect]) -> Room {
 }
 
 fn indexed(take barriers: List<Rect>) -> RectIndex {
+  proved require are_in_range(barriers)
+
   barriers.sort_by_int(z_order)
   RectIndex.new(barriers)
 }
@@ -88,6 +93,7 @@ pub fn Room.can_stand(self, footprint: Footprint, pose: Pose) -> Bool {
 }
 
 pub fn Room.can_turn(self, circle: Circle, at: Point) -> Bool {
+  proved require at.is_in_range()
   claim result == @may_turn(circle, at)
 
   nearby = @barriers.meeting(circle.bounds(Rect.spanning(at, at)))

@@ -63,6 +63,7 @@ pub spec fn is_route(room: Room, footprint: Footprint, start: Pose, poses: [Pose
 }
 
 fn can_step(room: Room, footprint: Footprint, from: Pose, to: Pose) -> Bool {
+  proved require room.may_stand(footprint, from)
   claim result == is_step(room, footprint, from, to)
 
   if from.heading != to.heading {
@@ -80,6 +81,8 @@ pub fn can_follow(room: Room, footprint: Footprint, start: Pose, poses: [Pose]) 
 
   if poses.first() != start or not room.can_stand(footprint, start) { return false }
   for i in 1..poses.size {
+    invariant room.may_stand(footprint, poses[i - 1])
+
     if not can_step(room, footprint, poses[i - 1], poses[i]) { return false }
   }
 

@@ -1,12 +1,13 @@
 // Looks for a place to turn. It rules out every point of a region before it gives up, because a
 // search that only sampled points could find one more after an obstacle was added.
 import ./circle { Circle }
-import ./geometry { Point, Rect }
+import ./geometry { Point, Rect, are_in_range }
 import ./room { Room }
 
 // A point of `region` where the whole circle is clear. It's near `wanted`, but may not be the
 // nearest.
 pub fn turning_spot(room: Room, circle: Circle, region: Rect, wanted: Point) -> Point? {
+  proved require region.is_in_range()
   claim if result is some(spot) { region.has(spot) and room.may_turn(circle, spot) }
   claim if result is none {
     every at: Point {
@@ -30,6 +31,7 @@ spec fn is_blocked(circle: Circle, at: Point, barriers: [Rect]) -> Bool {
 // blocks and tries the rest. Each cut halves a side, so the recursion is never more than about 60
 // deep.
 fn clear_center(circle: Circle, barriers: [Rect], region: Rect, wanted: Point) -> Point? {
+  proved require are_in_range(barriers), region.is_in_range(), wanted.is_in_range()
   claim if result is some(spot) { region.has(spot) and not is_blocked(circle, spot, barriers) }
   claim if result is none {
     every at: Point {
@@ -59,7 +61,7 @@ fn clear_center(circle: Circle, barriers: [Rect], region: Rect, wanted: Point) -
 
 // Bisects between a clear point and a blocked one, to save the robot a needless trip.
 fn moved_toward(room: Room, circle: Circle, spot: Point, wanted: Point) -> Point {
-  proved require room.may_turn(circle, spot)
+  proved require spot.is_in_range(), wanted.is_in_range(), room.may_turn(circle, spot)
   claim room.may_turn(circle, result) and Rect.spanning(spot, wanted).has(result)
 
   var clear = spot, blocked = wanted
