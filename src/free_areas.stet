@@ -19,6 +19,7 @@ pub spec fn FreeArea.is_free(self, room: Room, footprint: Footprint) -> Bool {
 }
 
 pub fn free_areas(room: Room, footprint: Footprint) -> List<FreeArea> {
+  claim never panics except ["deep recursion"]
   claim every area in result { area.is_free(room, footprint) }
   claim every pose: Pose {
     if room.may_stand(footprint, pose) {

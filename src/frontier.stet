@@ -56,10 +56,14 @@ pub spec fn Frontier.count_left(self) -> Int { @is_done.count(is_done => not is_
 
 // Whether a visit at this cost would be the area's best so far.
 pub fn Frontier.wants(self, area: Size, cost: Int) -> Bool {
+  proved require area < @visits.size
+
   if @visits[area] is some(known) { not @is_done[area] and cost < known.cost } else { true }
 }
 
 pub fn Frontier.offer(edit self, area: Size, visit: Visit) {
+  proved require area < @visits.size
+  claim never panics
   claim @is_done == old @is_done
   claim @visits[area] is not none
   claim identical(@visits, old @visits)

@@ -22,6 +22,8 @@ pub spec fn are_in_range(rects: [Rect]) -> Bool {
 
 // The length of a trip that follows the axes.
 pub fn Point.distance_to(self, other: Point) -> Int {
+  proved require @is_in_range(), other.is_in_range()
+  claim never panics
   claim result == max(@x - other.x, other.x - @x) + max(@y - other.y, other.y - @y)
 
   (@x - other.x).abs() + (@y - other.y).abs()

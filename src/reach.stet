@@ -51,6 +51,7 @@ pub type Reach {
   claim are_free(@room, @footprint, @areas), lead_back(@room, @footprint, @start, @areas, @visits)
 
 pub fn Reach.explore(take room: Room, footprint: Footprint, start: Pose) -> Reach {
+  claim never panics except ["deep recursion", cost_after]
   claim identical(result.room, old room), result.footprint == footprint, result.start == start
 
   areas = free_areas(room, footprint).sorted_by(area => z_order(area.rect))
@@ -127,6 +128,7 @@ fn try_crossing(
   proved require frontier.visits.size == areas.size, here < areas.size, next < areas.size
   proved require are_free(room, footprint, areas), frontier.is_done[here]
   proved require is_sound(room, footprint, start, areas, frontier)
+  claim never panics except ["deep recursion", cost_after]
   claim keeps_visits(old frontier, frontier), is_sound(room, footprint, start, areas, frontier)
   claim if are_linked(room, footprint, areas[here], areas[next]) {
     frontier.visits[next] is not none
@@ -172,6 +174,8 @@ fn crossing(room: Room, footprint: Footprint, from: FreeArea, to: FreeArea, at: 
 
 // A turn costs as much as a drive once around the footprint, so that routes don't turn for nothing.
 fn cost_after(visit: Visit, footprint: Footprint, to: Pose) -> Int {
+  proved require visit.entry.at.is_in_range(), to.at.is_in_range()
+
   perimeter = 2 * (footprint.front + footprint.back + footprint.left + footprint.right)
   turn_cost = if visit.entry.heading == to.heading { 0 } else { perimeter }
   visit.cost + visit.entry.at.distance_to(to.at) + turn_cost
@@ -179,12 +183,15 @@ fn cost_after(visit: Visit, footprint: Footprint, to: Pose) -> Int {
 
 // A route from the start to the goal, or none if there isn't any.
 pub fn Reach.route_to(self, goal: Goal) -> List<Pose>? {
+  claim never panics except ["deep recursion", cost_after]
   claim if result is some(poses) { leads_to(@room, @footprint, @start, goal, poses) }
   claim (result is not none) == is_reachable(@room, @footprint, @start, goal)
 
   last = try @cheapest_area_at(goal)
   poses = straightened(@room, @footprint, @waypoints(last, goal.at))
   prove leads_to(@room, @footprint, @start, goal, poses)
+
+  // It's proved that this check passes. It's cheap, so it stays as a last defense for the robot.
   is_at_goal = poses.last() is some(end) and end.at == goal.at and goal.accepts(end.heading)
   if not (is_at_goal and can_follow(@room, @footprint, @start, poses)) {
     panic("a planned route is clear, and ends at its goal")
@@ -193,7 +200,11 @@ pub fn Reach.route_to(self, goal: Goal) -> List<Pose>? {
   poses
 }
 
-fn Reach.visit(self, area: Size) -> Visit { @visits[area] else panic("the area was visited") }
+fn Reach.visit(self, area: Size) -> Visit {
+  proved require area < @visits.size, @visits[area] is not none
+
+  @visits[area] else panic("the area was visited")
+}
 
 fn Reach.cheapest_area_at(self, goal: Goal) -> Size? {
   claim if result is some(area) {
@@ -211,12 +222,13 @@ fn Reach.cheapest_area_at(self, goal: Goal) -> Size? {
 
   candidates = @index.meeting(Rect.spanning(goal.at, goal.at))
     .filter(area => @visits[area] is not none and goal.accepts(@areas[area].heading))
-  candidates.min_by(area => @visit(area).cost + @visit(area).entry.at.distance_to(goal.at))
+  candidates.min_by(area => cost_after(@visit(area), @footprint, @areas[area].nearest_to(goal.at)))
 }
 
 // The poses where the search entered each area on its way to `end`, which is in the area `last`.
 fn Reach.waypoints(self, last: Size, end: Point) -> List<Pose> {
   proved require last < @areas.size, @visits[last] is not none, @areas[last].rect.has(end)
+  claim never panics
   claim are_waypoints(@room, @footprint, result), result[0] == @start
   claim result.last() == Pose { at: end, heading: @areas[last].heading }
 

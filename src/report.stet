@@ -6,16 +6,23 @@ import ./plan { Plan }
 import ./reach { Goal }
 import ./robot { Heading, Pose }
 import ./room { Room, walls }
-import ./route { direction }
+import ./route { direction, is_in_range, route_is_in_range }
 
 pub fn report(layout: Layout) -> Text {
   claim terminates
+
+  // `cost_after` could overflow, but only on a way through some 750 million areas.
+  claim never panics except ["deep recursion", reach.cost_after]
 
   room = Room.new(layout.floor.rect(), rects(layout.obstacles))
   goals = layout.stations.map(station => station.goal())
   plans = layout.loads.map(load => Plan.new(room, load.footprint(), layout.start.pose(), goals))
 
-  var sections = List.filled_by(plans.size, i => load_section(layout, layout.loads[i], plans[i]))
+  prove every i, load in layout.loads { is_plan_for(layout, load, plans[i]) }
+
+  var sections = List<Text>()
+  for i, load in layout.loads { sections.push(load_section(layout, load, plans[i])) }
+
   for proposal in layout.proposals {
     sections.push("Proposal {proposal.name}:\n" + impact_lines(layout, plans, proposal.obstacles))
   }
@@ -67,6 +74,7 @@ fn load_section(layout: Layout, load: Load, plan: Plan) -> Text {
       can_turn = plan.room.can_turn(Circle.around(plan.footprint), trip.goal.at)
       turning = if can_turn { "room to turn" } else { "no room to turn" }
       text.add("  {name}: reachable, with {turning} there\n")
+      proof route_is_in_range(plan.room, plan.footprint, route)
       text.add(directions(route, "    "))
     } else {
       text.add("  {name}: unreachable, {why_unreachable(plan, trip.goal).words}\n")
@@ -83,7 +91,8 @@ fn impact_lines(layout: Layout, plans: [Plan], added: [Block]) -> Text {
   var text = ""
   for load_index, plan in plans {
     load = layout.loads[load_index]
-    found = plan.impacts(plan.room.with_obstacles(rects(added)))
+    changed = plan.room.with_obstacles(rects(added))
+    found = plan.impacts(changed)
     lost_count = found.count(impact => impact is :cut_off)
     text.add("  Load {load.name}: loses {lost_count.with_noun("station", "stations")}\n")
     for i, impact in found {
@@ -93,6 +102,7 @@ fn impact_lines(layout: Layout, plans: [Plan], added: [Block]) -> Text {
         :cut_off => text.add("    {name}: cut off\n")
         :detour(route) => {
           text.add("    {name}: still reachable, by another route\n")
+          proof route_is_in_range(changed, plan.footprint, route)
           text.add(directions(route, "      "))
         }
       }
@@ -135,6 +145,8 @@ fn why_unreachable(plan: Plan, goal: Goal) -> Reason {
 
 // One line for each pose of a route.
 fn directions(route: [Pose], indent: Str) -> Text {
+  proved require route.size > 0, is_in_range(route)
+
   var text = "{indent}start at {coordinates(route[0].at)} facing {route[0].heading.name}\n"
   for i in 1..route.size { text.add("{indent}{step_words(route[i - 1], route[i])}\n") }
 
@@ -142,6 +154,8 @@ fn directions(route: [Pose], indent: Str) -> Text {
 }
 
 fn step_words(from: Pose, to: Pose) -> Text {
+  proved require from.at.is_in_range(), to.at.is_in_range()
+
   if from.heading != to.heading { return "turn to face {to.heading.name}" }
 
   verb = match direction(from, to.at) {

@@ -62,6 +62,10 @@ pub spec fn is_route(room: Room, footprint: Footprint, start: Pose, poses: [Pose
     and every i in 1..poses.size { is_step(room, footprint, poses[i - 1], poses[i]) }
 }
 
+pub spec fn is_in_range(poses: [Pose]) -> Bool {
+  every pose in poses { pose.at.is_in_range() }
+}
+
 fn can_step(room: Room, footprint: Footprint, from: Pose, to: Pose) -> Bool {
   proved require room.may_stand(footprint, from)
   claim result == is_step(room, footprint, from, to)
@@ -120,6 +124,7 @@ pub spec fn are_waypoints(room: Room, footprint: Footprint, poses: [Pose]) -> Bo
 pub fn straightened(room: Room, footprint: Footprint, waypoints: [Pose]) -> List<Pose> {
   proved require are_waypoints(room, footprint, waypoints)
   claim is_route(room, footprint, waypoints[0], result), result.last() == waypoints.last()
+  claim never panics except ["deep recursion"]
 
   // The corners that one pass adds are waypoints for the next, which may find more shortcuts.
   var poses = with_shortcuts(room, footprint, waypoints)
@@ -171,24 +176,34 @@ fn farthest_shortcut(
   at: Size,
 ) -> (List<Pose>, Size) {
   proved require at + 1 < waypoints.size, is_hop(room, footprint, waypoints[at], waypoints[at + 1])
+  claim never panics except ["deep recursion"]
   claim at < result.1 < waypoints.size
   claim is_route(room, footprint, waypoints[at], result.0), result.0.last() == waypoints[result.1]
 
   from = waypoints[at]
-  for next in reverse at + 1..min(at + 1 + look_ahead, waypoints.size) {
-    // The very next waypoint is a hop away, so the loop never gets past it.
-    invariant next > at + 1
-
-    ways = simple_ways(from, waypoints[next]).filter(way => can_follow(room, footprint, from, way))
-    if ways.min_by(way => awkwardness(way)) is some(way) { return (way, next) }
+  for next in reverse at + 2..min(at + 1 + look_ahead, waypoints.size) {
+    if easiest_way(room, footprint, from, waypoints[next]) is some(way) { return (way, next) }
   }
 
-  panic("a waypoint can be reached from the one before it")
+  way = easiest_way(room, footprint, from, waypoints[at + 1])
+    else panic("a waypoint can be reached from the one before it")
+  (way, at + 1)
+}
+
+// The least awkward of the simple ways that are clear.
+fn easiest_way(room: Room, footprint: Footprint, from: Pose, to: Pose) -> List<Pose>? {
+  claim never panics except ["deep recursion"]
+  claim if result is some(way) { is_route(room, footprint, from, way) and way.last() == to }
+  claim if is_hop(room, footprint, from, to) { result is not none }
+
+  ways = simple_ways(from, to).filter(way => can_follow(room, footprint, from, way))
+  prove every way in ways { is_in_range(way) } by { route_is_in_range(room, footprint, way) }
+  ways.min_by(way => awkwardness(way))
 }
 
 // The ways that take at most two moves and one turn, whether or not they're clear.
 fn simple_ways(from: Pose, to: Pose) -> List<List<Pose>> {
-  claim every way in result { way.last() == to }
+  claim every way in result { way.size == 4 and way.last() == to }
 
   var ways = List<List<Pose>>()
   for corner in [Point { x: to.at.x, y: from.at.y }, Point { x: from.at.x, y: to.at.y }] {
@@ -205,6 +220,9 @@ fn simple_ways(from: Pose, to: Pose) -> List<List<Pose>> {
 
 // Among ways of the same length, this favors driving forward and avoids sliding sideways.
 fn awkwardness(way: [Pose]) -> Int {
+  proved require way.size <= 4, is_in_range(way)
+  claim never panics
+
   var total = 0
   for i in 1..way.size {
     total += direction(way[i - 1], way[i].at).awkwardness * way[i - 1].at.distance_to(way[i].at)

@@ -8,6 +8,7 @@ import ./room { Room }
 // nearest.
 pub fn turning_spot(room: Room, circle: Circle, region: Rect, wanted: Point) -> Point? {
   proved require region.is_in_range()
+  claim never panics except ["deep recursion"]
   claim if result is some(spot) { region.has(spot) and room.may_turn(circle, spot) }
   claim if result is none {
     every at: Point {
@@ -46,8 +47,7 @@ fn clear_center(circle: Circle, barriers: [Rect], region: Rect, wanted: Point) -
   nearby = barriers.filter(barrier => barrier.meets(bounds))
   blocker = nearby.first_where(barrier => circle.meets(middle, barrier)) else return middle
 
-  pieces = region.without(circle.blocked_around(middle, blocker))
-    .sorted_by(piece => piece.nearest_to(wanted).distance_to(wanted))
+  pieces = nearest_first(region.without(circle.blocked_around(middle, blocker)), wanted)
   for done, piece in pieces {
     invariant every at: Point {
       if pieces[..done].any(tried => tried.has(at)) { is_blocked(circle, at, barriers) }
@@ -57,6 +57,15 @@ fn clear_center(circle: Circle, barriers: [Rect], region: Rect, wanted: Point) -
   }
 
   none
+}
+
+fn nearest_first(pieces: [Rect], wanted: Point) -> List<Rect> {
+  proved require are_in_range(pieces), wanted.is_in_range()
+  claim every piece in result { pieces.has(piece) }
+  claim every piece in pieces { result.has(piece) }
+
+  measured = pieces.map(piece => (piece.nearest_to(wanted).distance_to(wanted), piece))
+  measured.sorted_by(((distance, _)) => distance).map(((_, piece)) => piece)
 }
 
 // Bisects between a clear point and a blocked one, to save the robot a needless trip.

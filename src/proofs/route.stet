@@ -17,6 +17,15 @@ proof fn stands_on_route(room: Room, footprint: Footprint, poses: [Pose], at: In
   claim room.may_stand(footprint, poses[at])
 }
 
+pub proof fn route_is_in_range(room: Room, footprint: Footprint, poses: [Pose]) {
+  require poses.size > 0, is_route(room, footprint, poses[0], poses)
+  claim is_in_range(poses)
+
+  prove every i in 0..poses.size { room.may_stand(footprint, poses[i]) } by {
+    stands_on_route(room, footprint, poses, i)
+  }
+}
+
 proof fn step_is_hop(room: Room, footprint: Footprint, from: Pose, to: Pose) {
   require room.may_stand(footprint, from), is_step(room, footprint, from, to)
   claim is_hop(room, footprint, from, to)
