@@ -46,3 +46,24 @@ test "says what's wrong with a layout" {
   expect complaint(`"a"`, `"b"`) == `two stations are named "b"`
   expect complaint(`"bar"`, `"box"`) == `two loads are named "box"`
 }
+
+test "no slip can hide an obstacle, or a station's heading" {
+  expect complaint(`"start"`, `"obstacles": [], "start"`) == `"obstacles": appears twice`
+  expect complaint(`"north": 4`, `"north": 4, "north": 2`) == `"obstacles[0].north": appears twice`
+  expect complaint(`"heading": "west"`, `"headin": "west"`)
+    == `"stations[1]": line 5: headin isn't allowed here. Did you mean heading?`
+  expect complaint(`"loads"`, `"proposals": [{"name": "p"}], "loads"`)
+    == `"proposals[0].obstacles": is needed`
+}
+
+test "no kind of name can forge or hide a line of the report" {
+  with_proposal = `"proposals": [{"name": NAME, "obstacles": []}], "loads"`
+  name = each(`""`, `"\u00a0"`, `"a\rb"`, `"a\u001b[2K"`, `"a\u0085"`, `"a\u2028"`, `"a\u202e"`)
+  refusal = "can't be blank or have control characters"
+  expect complaint(`"a"`, name) == "\"stations[0].name\": {refusal}"
+  expect complaint(`"box"`, name) == "\"loads[0].name\": {refusal}"
+  expect complaint(`"loads"`, with_proposal.replace("NAME", name))
+    == "\"proposals[0].name\": {refusal}"
+}
+
+expect complaint(`"a"`, `"Süd 倉庫"`) == "accepted"
