@@ -62,6 +62,18 @@ pub fn Circle.bounds(self, centers: Rect) -> Rect {
   }
 
   radius = @radius_squared.isqrt()
+  prove every center: Point, obstacle: Rect {
+    if centers.has(center) and @touches(center, obstacle) {
+      centers.grown(radius, radius).meets(obstacle)
+    }
+  } by {
+    sides_within_radius(
+      offset(center.x, obstacle.west, obstacle.east),
+      offset(center.y, obstacle.south, obstacle.north),
+      radius,
+    )
+  }
+
   centers.grown(radius, radius)
 }
 
@@ -140,6 +152,11 @@ pub proof fn no_angle_touches(
 proof fn shorter_sides(dx: Int, dy: Int, longer_dx: Int, longer_dy: Int) {
   require max(dx, -dx) <= max(longer_dx, -longer_dx), max(dy, -dy) <= max(longer_dy, -longer_dy)
   claim length_squared(dx, dy) <= length_squared(longer_dx, longer_dy)
+}
+
+proof fn sides_within_radius(dx: Int, dy: Int, radius: Int) {
+  require radius >= 0, length_squared(dx, dy) < (radius + 1) * (radius + 1)
+  claim -radius <= dx <= radius, -radius <= dy <= radius
 }
 
 proof fn scaling_keeps_order(a: Int, b: Int, c: Int, d: Int, scale: Int) {
