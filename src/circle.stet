@@ -91,7 +91,6 @@ pub fn Circle.blocked_around(self, center: Point, obstacle: Rect) -> Rect {
   (dx, dy) = gaps(center, obstacle)
   prove length_squared(dx, dy) <= @radius_squared
   (x_reach, y_reach) = if dx >= dy { (@half_chord(dy), dy) } else { (dx, @half_chord(dx)) }
-  prove length_squared(x_reach, y_reach) <= @radius_squared
   prove every other: Point {
     if obstacle.grown(x_reach, y_reach).has(other) { @touches(other, obstacle) }
   } by {

@@ -69,7 +69,6 @@ fn uncovered(region: Rect, holes: [Rect]) -> List<Rect> {
   pieces = split(region, inside)
   var rects = List<Rect>()
   for done, piece in pieces {
-    invariant every rect in rects { region.encloses(rect) and is_apart(rect, inside) }
     invariant every at: Point {
       if is_in_any(at, pieces[..done]) and not is_in_any(at, inside) { is_in_any(at, rects) }
     }

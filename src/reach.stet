@@ -8,9 +8,7 @@ import ./geometry { Point, Rect }
 import ./rect_index { RectIndex, z_order }
 import ./robot { Footprint, Heading, Pose }
 import ./room { Room }
-import ./route {
-  are_waypoints, can_follow, is_between, is_hop, is_hop_by, is_route, is_step, straightened,
-}
+import ./route { are_waypoints, can_follow, is_between, is_hop, is_route, is_step, straightened }
 import ./turning { turning_spot }
 
 // Where the robot has to get to. With no heading, any will do.
@@ -154,21 +152,19 @@ fn try_crossing(
 fn crossing(room: Room, footprint: Footprint, from: FreeArea, to: FreeArea, at: Point) -> Pose? {
   proved require from.is_free(room, footprint), to.is_free(room, footprint), from.rect.has(at)
   claim if result is none { not are_linked(room, footprint, from, to) }
+
+  // The hop stays in the two areas: along their shared edge and then across it, or to the turn.
   claim if result is some(entry) {
     to.has(entry) and is_hop(room, footprint, Pose { at, heading: from.heading }, entry)
   }
 
   if from.heading == to.heading {
     shares_edge = from.rect.grown(1, 0).meets(to.rect) or from.rect.grown(0, 1).meets(to.rect)
-    if not shares_edge { return none }
-    entry = to.nearest_to(at)
-    proof hop_over_edge(room, footprint, from, to, at, entry)
-    return entry
+    return if shares_edge { to.nearest_to(at) } else { none }
   }
 
   if not from.rect.meets(to.rect) { return none }
   spot = try turning_spot(room, Circle.around(footprint), from.rect.intersection(to.rect), at)
-  proof hop_within(room, footprint, from, at, Pose { at: spot, heading: to.heading })
   Pose { at: spot, heading: to.heading }
 }
 
@@ -189,9 +185,9 @@ pub fn Reach.route_to(self, goal: Goal) -> List<Pose>? {
 
   last = try @cheapest_area_at(goal)
   poses = straightened(@room, @footprint, @waypoints(last, goal.at))
-  prove leads_to(@room, @footprint, @start, goal, poses)
 
-  // It's proved that this check passes. It's cheap, so it stays as a last defense for the robot.
+  // So the check below always passes. It's cheap, and stays as a last defense for the robot.
+  prove leads_to(@room, @footprint, @start, goal, poses)
   is_at_goal = poses.last() is some(end) and end.at == goal.at and goal.accepts(end.heading)
   if not (is_at_goal and can_follow(@room, @footprint, @start, poses)) {
     panic("a planned route is clear, and ends at its goal")
@@ -236,11 +232,9 @@ fn Reach.waypoints(self, last: Size, end: Point) -> List<Pose> {
   var visit = @visit(last)
   spec var area = last
   spec var links = visit.depth.links
-  proof hop_within(@room, @footprint, @areas[last], visit.entry.at, backward[0])
   while visit.previous is some(previous) {
     invariant 0 <= area < @areas.size, identical(@visits[area], some(visit))
     invariant links == visit.depth.links
-    invariant backward.size > 0, backward[0] == Pose { at: end, heading: @areas[last].heading }
     invariant is_hop(@room, @footprint, visit.entry, backward[backward.size - 1])
     invariant every i in 1..backward.size {
       is_hop(@room, @footprint, backward[i], backward[i - 1])

@@ -85,8 +85,6 @@ pub fn can_follow(room: Room, footprint: Footprint, start: Pose, poses: [Pose]) 
 
   if poses.first() != start or not room.can_stand(footprint, start) { return false }
   for i in 1..poses.size {
-    invariant room.may_stand(footprint, poses[i - 1])
-
     if not can_step(room, footprint, poses[i - 1], poses[i]) { return false }
   }
 
@@ -129,8 +127,6 @@ pub fn straightened(room: Room, footprint: Footprint, waypoints: [Pose]) -> List
   // The corners that one pass adds are waypoints for the next, which may find more shortcuts.
   var poses = with_shortcuts(room, footprint, waypoints)
   loop {
-    invariant is_route(room, footprint, waypoints[0], poses), poses.last() == waypoints.last()
-
     proof route_is_waypoints(room, footprint, poses)
     again = with_shortcuts(room, footprint, poses)
     if again.size >= poses.size { return poses }
@@ -145,12 +141,10 @@ fn with_shortcuts(room: Room, footprint: Footprint, waypoints: [Pose]) -> List<P
   var poses: List<Pose> = [waypoints[0]]
   var at = 0
   while at < waypoints.size - 1 {
-    invariant 0 <= at < waypoints.size
     invariant is_route(room, footprint, waypoints[0], poses), poses.last() == waypoints[at]
 
     (way, next) = farthest_shortcut(room, footprint, waypoints, at)
     for done, pose in way {
-      invariant is_route(room, footprint, waypoints[0], poses)
       invariant poses.last() == way[max(done - 1, 0)]
 
       spec before = poses

@@ -75,7 +75,6 @@ fn moved_toward(room: Room, circle: Circle, spot: Point, wanted: Point) -> Point
 
   var clear = spot, blocked = wanted
   loop {
-    invariant room.may_turn(circle, clear)
     invariant Rect.spanning(spot, wanted).has(clear) and Rect.spanning(spot, wanted).has(blocked)
     decreases Rect.spanning(clear, blocked).width_plus_depth()
 

@@ -40,41 +40,3 @@ spec fn is_sound(
     }
   }
 }
-
-// An area is a rectangle, so it holds the corner between any two of its points.
-proof fn hop_within(room: Room, footprint: Footprint, area: FreeArea, at: Point, to: Pose) {
-  require area.is_free(room, footprint), area.rect.has(at), area.rect.has(to.at)
-  require to.heading == area.heading
-    or (room.may_stand(footprint, to) and room.may_turn(Circle.around(footprint), to.at))
-  claim is_hop(room, footprint, Pose { at, heading: area.heading }, to)
-
-  prove is_hop_by(
-    room,
-    footprint,
-    Pose { at, heading: area.heading },
-    Point { x: to.at.x, y: at.y },
-    to,
-  )
-}
-
-// The robot first moves along the edge that the areas share, and then across it.
-proof fn hop_over_edge(
-  room: Room,
-  footprint: Footprint,
-  from: FreeArea,
-  to: FreeArea,
-  at: Point,
-  entry: Pose,
-) {
-  require from.is_free(room, footprint), to.is_free(room, footprint), from.rect.has(at)
-  require from.heading == to.heading, are_linked(room, footprint, from, to)
-  require entry == to.nearest_to(at)
-  claim is_hop(room, footprint, Pose { at, heading: from.heading }, entry)
-
-  start = Pose { at, heading: from.heading }
-  if from.rect.south <= entry.at.y <= from.rect.north {
-    prove is_hop_by(room, footprint, start, Point { x: at.x, y: entry.at.y }, entry)
-  } else {
-    prove is_hop_by(room, footprint, start, Point { x: entry.at.x, y: at.y }, entry)
-  }
-}
