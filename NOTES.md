@@ -31,4 +31,4 @@
 - "All proposals together" is printed only if there are two or more.
 - Loads, stations and proposals are reported in the layout's order. Their names have to differ
   within each list, and can't be blank or have control characters.
-- An unknown field is refused, so that a misspelled one can't hide obstacles.
+- An unknown or repeated field is refused, so that a slip can't hide obstacles.

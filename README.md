@@ -18,7 +18,8 @@ That prints [examples/warehouse.txt](examples/warehouse.txt), which includes:
       charger: unreachable, the load fits there but has no route
 
 It exits with 0 after a report, even if stations are unreachable, with 1 for a mistake in the layout,
-with 2 for a wrong option or a file that can't be read, and with 3 if output was lost.
+with 2 for a wrong option or a file that can't be read, and with 3 if the report couldn't be written.
+If its reader goes away first, as with `| head`, it ends quietly with 141.
 
 ## The layout
 A layout is a JSON object like [examples/warehouse.json](examples/warehouse.json). Numbers are whole
@@ -40,22 +41,39 @@ clear. Touching counts as a collision. A route may pass 1 mm from an obstacle, s
 margin to each load**. Routes are short, but not always the shortest.
 
 On one core, a warehouse of 10,000 racks takes 1 to 2 seconds for each load, and as long again for
-each proposal that blocks one of that load's routes.
+each proposal that blocks one of that load's routes. Rooms inside rooms are much slower: 400
+nested ones take about 12 seconds.
 
 ## What's proved
-These are about the routes and results as the program holds them, between reading and printing.
-- A station is found unreachable only if no legal route leads there.
-- Adding obstacles never makes another station reachable.
-- A proposal is found to cut off exactly the stations that have a route without it, and none with it.
+These hold for every layout that the program accepts. They're about the routes and results as the
+program holds them, before they're put into words.
+- Every route, detours included, goes from the start to its station, keeps the whole footprint off
+  the obstacles and inside the walls at each millimeter, and turns only where the circle is clear.
+  Each route is also checked again as the program runs, and that check is proved to pass.
 - The test for a turn compares squared distances exactly. Where it passes, every point of each
   obstacle and wall is farther from the pivot than every part of the footprint.
-- Every route, detours included, goes from the start to its station, keeps the whole footprint off
-  the obstacles and inside the walls at each millimeter, and turns only where that test passes.
-  This rule is **checked on every call**: the check is proved, and the program would stop rather
-  than print a route that failed it.
+- A station is found unreachable only if no legal route leads there, and the reason that's picked
+  is true: the load doesn't fit at the start, doesn't fit at the station, or fits at both.
+- Adding obstacles never makes another station reachable.
+- New obstacles are found to cut off exactly the stations that have a route without them, and none
+  with them. Any other station gets a new route if, and only if, they block the one that it had.
+- Each load's results are worked out for that load, with the layout's floor, start and stations, and
+  with all of its obstacles and no others.
+- A move's direction, such as forward or left, is right for the way that the robot faces.
+- Once a layout is read, the program comes to an end with a report, and doesn't crash on the way.
+  That leaves out running out of memory or stack, and a search whose cost overflows, which takes a
+  way through some 750 million free areas. It says nothing about how long the program takes.
+
+The proofs take Stet's own libraries, such as its sorting, to work as they say.
 
 ## What's only tested
-- Reading the layout, and wording the report, including the reason why a station is unreachable.
-- That the program finishes, and that its routes do pass the check. Tests compare it with a model
-  that tries every millimeter of small floors, and test/large.py drives every route that's printed
-  for 10,000 racks.
+- Reading the layout, including which field becomes which edge or extent, and the exit codes.
+- Putting the results into words: the names, counts, order and numbers in the report, its "room to
+  turn there", and which obstacles are tried under each proposal's title.
+- That routes are short, and have no needless steps. Only a few examples test that.
+
+Two tests check every line of a report, and drive each route as it's worded:
+- src/main.tests runs the command on 200 small layouts that are drawn at random, and compares it
+  with a model that tries every millimeter.
+- test/large.py runs it on 10,000 racks, and floods the floor from each station that's called
+  unreachable or cut off.
