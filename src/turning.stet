@@ -32,7 +32,7 @@ spec fn is_blocked(circle: Circle, at: Point, barriers: [Rect]) -> Bool {
 // blocks and tries the rest. Each cut halves a side, so the recursion is never more than about 60
 // deep.
 fn clear_center(circle: Circle, barriers: [Rect], region: Rect, wanted: Point) -> Point? {
-  proved require are_in_range(barriers), region.is_in_range(), wanted.is_in_range()
+  proved require are_in_range(barriers), region.is_in_range()
   claim if result is some(spot) { region.has(spot) and not is_blocked(circle, spot, barriers) }
   claim if result is none {
     every at: Point {
@@ -47,7 +47,8 @@ fn clear_center(circle: Circle, barriers: [Rect], region: Rect, wanted: Point) -
   nearby = barriers.filter(barrier => barrier.meets(bounds))
   blocker = nearby.first_where(barrier => circle.meets(middle, barrier)) else return middle
 
-  pieces = nearest_first(region.without(circle.blocked_around(middle, blocker)), wanted)
+  pieces = region.without(circle.blocked_around(middle, blocker))
+    .sorted_by(piece => distance(piece, wanted))
   for done, piece in pieces {
     invariant every at: Point {
       if pieces[..done].any(tried => tried.has(at)) { is_blocked(circle, at, barriers) }
@@ -59,13 +60,13 @@ fn clear_center(circle: Circle, barriers: [Rect], region: Rect, wanted: Point) -
   none
 }
 
-fn nearest_first(pieces: [Rect], wanted: Point) -> List<Rect> {
-  proved require are_in_range(pieces), wanted.is_in_range()
-  claim every piece in result { pieces.has(piece) }
-  claim every piece in pieces { result.has(piece) }
+// It's an i128 because a sort's key has to be proved to fit for any rectangle at all.
+fn distance(piece: Rect, point: Point) -> i128 {
+  claim never panics
 
-  measured = pieces.map(piece => (piece.nearest_to(wanted).distance_to(wanted), piece))
-  measured.sorted_by(((distance, _)) => distance).map(((_, piece)) => piece)
+  nearest = piece.nearest_to(point)
+  (dx, dy) = (i128(nearest.x) - point.x, i128(nearest.y) - point.y)
+  max(dx, -dx) + max(dy, -dy)
 }
 
 // Bisects between a clear point and a blocked one, to save the robot a needless trip.
