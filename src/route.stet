@@ -144,9 +144,7 @@ fn with_shortcuts(room: Room, footprint: Footprint, waypoints: [Pose]) -> List<P
     invariant is_route(room, footprint, waypoints[0], poses), poses.last() == waypoints[at]
 
     (way, next) = farthest_shortcut(room, footprint, waypoints, at)
-    for done, pose in way {
-      invariant poses.last() == way[max(done - 1, 0)]
-
+    for pose in way {
       spec before = poses
       extend(edit poses, pose)
       proof extending_keeps_route(room, footprint, before, pose)
