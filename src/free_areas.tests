@@ -1,3 +1,4 @@
+import random
 import ./samples { SmallFootprint, SmallRect, points_of, rect, small_room }
 
 test "an empty floor has one area for each heading that fits" {
@@ -53,4 +54,57 @@ const most_areas_per_obstacle = 48
 
 test "rooms inside rooms don't shred the floor" {
   expect areas_per_obstacle(nested_rooms(1000, 4000)) <= most_areas_per_obstacle
+}
+
+// Long racks side by side, with some posts in each aisle.
+fn long_racks(edit rng: random.Rng, count: Int, pitch: Int) -> List<Rect> {
+  length = count * pitch
+  var obstacles = List<Rect>()
+  for y in 0..length by pitch {
+    obstacles.push(rect(rng.below(pitch), y, length, y + 600))
+    for _ in 0..4 { obstacles.push(post(rng.below(length), y + 600)) }
+  }
+
+  obstacles
+}
+
+// Racks that run east and north from a diagonal aisle.
+fn fishbone(count: Int, pitch: Int) -> List<Rect> {
+  end = (count + 1) * pitch
+  var racks = List<Rect>()
+  for at in 0..count * pitch by pitch {
+    racks.extend([rect(at + pitch, at, end, at + 600), rect(at, at + pitch, at + 600, end)])
+  }
+
+  racks
+}
+
+fn post(x: Int, y: Int) -> Rect { rect(x, y, x + 100, y + 100) }
+
+// Turns the obstacles by quarters, and moves them, since both change how they're sorted.
+fn placed_anywhere(edit rng: random.Rng, obstacles: [Rect]) -> List<Rect> {
+  (quarters, dx, dy) = (rng.below(4), rng.below(20_000_000), rng.below(20_000_000))
+  obstacles.map(obstacle => {
+    var turned = obstacle
+    for _ in 0..quarters {
+      turned = rect(-turned.north, turned.west, -turned.south, turned.east)
+    }
+
+    rect(turned.west + dx, turned.south + dy, turned.east + dx, turned.north + dy)
+  })
+}
+
+// Walls that cross are left out: n of them each way really do enclose n * n areas.
+test "long walls and racks give few areas, however they're arranged" {
+  seed = each(0..24)
+  var rng = random.new(seed)
+  (count, pitch) = (500 + rng.below(500), 3000 + rng.below(3000))
+  obstacles = match seed % 4 {
+    0 => nested_rooms(count, pitch)
+    1 => nested_rooms(count, pitch).filter(_ => rng.below(10) > 0)
+    2 => long_racks(edit rng, count, pitch)
+    else => fishbone(count, pitch)
+  }
+
+  expect areas_per_obstacle(placed_anywhere(edit rng, obstacles)) <= most_areas_per_obstacle
 }
