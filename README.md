@@ -41,8 +41,8 @@ clear. Touching counts as a collision. A route may pass 1 mm from an obstacle, s
 margin to each load**. Routes are short, but not always the shortest.
 
 On one core, a warehouse of 10,000 racks takes 1 to 2 seconds for each load, and as long again for
-each proposal that blocks one of that load's routes. Rooms inside rooms are much slower: 400
-nested ones take about 12 seconds.
+each proposal that blocks one of that load's routes. Each route that's printed there adds about a
+millisecond.
 
 ## What's proved
 These hold for every layout that the program accepts. They're about the routes and results as the

@@ -1,4 +1,5 @@
 // Cuts the floor into the rectangles where the pivot may be, for each heading.
+import random
 import ./geometry { Point, Rect }
 import ./robot { Footprint, Heading, Pose }
 import ./room { Room }
@@ -97,5 +98,25 @@ fn split(region: Rect, holes: [Rect]) -> List<Rect> {
     }
   }
 
-  region.without(holes[holes.size / 2])
+  region.without(hole_to_cut(region, holes))
+}
+
+// A cut runs right across the region, and through any holes in its way. Taking the holes in a fixed
+// order lets a regular layout, such as rooms inside rooms, have each one cut by most of the others.
+// So this draws one at random, from a seed that gives a layout the same report every time.
+fn hole_to_cut(region: Rect, holes: [Rect]) -> Rect {
+  proved require holes.size > 0
+  claim holes.has(result)
+
+  // Holes that span the region go first, since their cuts split no open floor. But if they went
+  // first even when rare, packed walls would be peeled off one by one, in quadratic memory.
+  spanning = holes.filter(hole => spans(hole, region))
+  choices = if 16 * spanning.size >= holes.size { spanning[..] } else { holes }
+  var rng = random.new(holes.size)
+  choices[rng.below(choices.size)]
+}
+
+fn spans(hole: Rect, region: Rect) -> Bool {
+  (hole.west <= region.west and region.east <= hole.east)
+    or (hole.south <= region.south and region.north <= hole.north)
 }

@@ -1,4 +1,5 @@
 import random
+import tasks
 import ./samples { SmallFootprint, SmallRect, points_of, rect, small_room }
 
 test "an empty floor has one area for each heading that fits" {
@@ -54,6 +55,13 @@ const most_areas_per_obstacle = 48
 
 test "rooms inside rooms don't shred the floor" {
   expect areas_per_obstacle(nested_rooms(1000, 4000)) <= most_areas_per_obstacle
+}
+
+test "a floor too packed for the load to fit anywhere takes little memory" {
+  edge = 2001 * 500
+  room = Room.new(rect(-edge, -edge, edge, edge), nested_rooms(2000, 500))
+  limits = tasks.Limits { memory: 1 << 25 }
+  expect tasks.isolated(limits: limits, () => free_areas(room, pallet).size) == 0
 }
 
 // Long racks side by side, with some posts in each aisle.
