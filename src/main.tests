@@ -132,3 +132,14 @@ test "a reader that goes away ends the tool with 141" with scenarios {
     expect process.wait_for_exit(1m) == 141
   })
 }
+
+test "counts of a thousand or more are written like the other numbers" with scenarios {
+  docks = List.filled_by(1200, i => "\{\"name\": \"dock {i}\", \"x\": 12000, \"y\": 4900}, ")
+  input = example.replace(`"stations": [`, "\"stations\": [{docks.join("")}")
+  with_tool(() => {
+    titles =
+      run_command("", input: input).stdout.lines().filter(line => line.contains("Load pipes"))
+    expect titles
+      == ["Load pipes: reaches 1201 of 1202 stations", "  Load pipes: loses 1201 stations"]
+  })
+}
