@@ -65,7 +65,7 @@ fn load_section(layout: Layout, load: Load, plan: Plan) -> Text {
   proved require is_plan_for(layout, load, plan)
 
   reached_count = plan.trips.count(trip => trip.route is not none)
-  total = plan.trips.size.with_noun("station", "stations")
+  total = station_count(plan.trips.size)
 
   var text = "Load {load.name}: reaches {reached_count} of {total}\n"
   for i, trip in plan.trips {
@@ -94,7 +94,7 @@ fn impact_lines(layout: Layout, plans: [Plan], added: [Block]) -> Text {
     changed = plan.room.with_obstacles(rects(added))
     found = plan.impacts(changed)
     lost_count = found.count(impact => impact is :cut_off)
-    text.add("  Load {load.name}: loses {lost_count.with_noun("station", "stations")}\n")
+    text.add("  Load {load.name}: loses {station_count(lost_count)}\n")
     for i, impact in found {
       name = layout.stations[i].name
       match impact {
@@ -169,3 +169,6 @@ fn step_words(from: Pose, to: Pose) -> Text {
 }
 
 fn coordinates(point: Point) -> Text { "({point.x}, {point.y})" }
+
+// Unlike `with_noun`, this puts no commas in the number.
+fn station_count(count: Int) -> Text { "{count} station{if count == 1 { "" } else { "s" }}" }
