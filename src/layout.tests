@@ -67,3 +67,7 @@ test "no kind of name can forge or hide a line of the report" {
 }
 
 expect complaint(`"a"`, `"Süd 倉庫"`) == "accepted"
+
+test "a station's name can't pass for a step of the route above it" {
+  expect complaint(`"b"`, `"  slide left 900 mm"`) != "accepted"
+}
