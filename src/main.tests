@@ -143,3 +143,21 @@ test "counts of a thousand or more are written like the other numbers" with scen
       == ["Load pipes: reaches 1201 of 1202 stations", "  Load pipes: loses 1201 stations"]
   })
 }
+
+// How many blank characters begin each line.
+fn indents(printed: Str) -> List<Int> {
+  printed.lines().map(line => line.char_list().find_where(char => not "{char}".is_blank()) else 0)
+}
+
+const name_pieces: List<Text> = ["", "a", "7", ":", " ", `\u00a0`, `\u200b`, `\u3000`, `\t`, `\n`]
+
+test "no name that's accepted changes the report's outline" {
+  name = each(name_pieces) + each(name_pieces) + each("", "b", " b")
+  source = example.replace(each("charger", "pipes", "pallet"), name)
+  warehouse = layout.parse(source) catch _ {
+    expect not ["a b", "a:", "7 b"].has(name)
+    return
+  }
+
+  expect indents(report.report(warehouse)) == indents(example_report)
+}
