@@ -30,5 +30,5 @@
   which get a new route.
 - "All proposals together" is printed only if there are two or more.
 - Loads, stations and proposals are reported in the layout's order. Their names have to differ
-  within each list, and can't be blank or have control characters.
+  within each list, and can't be blank, begin with a space or have control characters.
 - An unknown or repeated field is refused, so that a slip can't hide obstacles.

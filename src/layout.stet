@@ -7,7 +7,8 @@ import ./robot { Extent, Footprint, Heading, Pose }
 pub type Coordinate = Int where -max_millimeters <= it <= max_millimeters
 
 // A name goes into the report as it is, so it mustn't be able to forge a line there.
-pub type Name = Text where is_printable(it), "can't be blank or have control characters"
+pub type Name = Text
+  where is_printable(it), "can't be blank, begin with a space or have control characters"
 
 // The name is only for whoever edits the file.
 pub data Block {
@@ -45,8 +46,11 @@ pub Problem is Shown {
   }
 }
 
+// A space at the front would indent a station's line like a step of the route above it.
 fn is_printable(name: Str) -> Bool {
-  not name.is_blank() and not name.char_list().any(char => char.is_unsafe_to_print())
+  chars = name.char_list()
+  first = chars.first() else return false
+  not "{first}".is_blank() and not chars.any(char => char.is_unsafe_to_print())
 }
 
 // Unknown fields are refused, since a misspelled "obstacles" would otherwise clear the floor.

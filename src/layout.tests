@@ -41,8 +41,9 @@ test "says what's wrong with a layout" {
   expect complaint(`"heading": "north"`, `"heading": "up"`)
     == `"start.heading": must be east, north, west or south`
   expect complaint(`"a"`, `"a\nb"`)
-    == `"stations[0].name": can't be blank or have control characters`
-  expect complaint(`"a"`, `" "`) == `"stations[0].name": can't be blank or have control characters`
+    == `"stations[0].name": can't be blank, begin with a space or have control characters`
+  expect complaint(`"a"`, `" "`)
+    == `"stations[0].name": can't be blank, begin with a space or have control characters`
   expect complaint(`"a"`, `"b"`) == `two stations are named "b"`
   expect complaint(`"bar"`, `"box"`) == `two loads are named "box"`
 }
@@ -59,7 +60,7 @@ test "no slip can hide an obstacle, or a station's heading" {
 test "no kind of name can forge or hide a line of the report" {
   with_proposal = `"proposals": [{"name": NAME, "obstacles": []}], "loads"`
   name = each(`""`, `"\u00a0"`, `"a\rb"`, `"a\u001b[2K"`, `"a\u0085"`, `"a\u2028"`, `"a\u202e"`)
-  refusal = "can't be blank or have control characters"
+  refusal = "can't be blank, begin with a space or have control characters"
   expect complaint(`"a"`, name) == "\"stations[0].name\": {refusal}"
   expect complaint(`"box"`, name) == "\"loads[0].name\": {refusal}"
   expect complaint(`"loads"`, with_proposal.replace("NAME", name))
@@ -69,5 +70,6 @@ test "no kind of name can forge or hide a line of the report" {
 expect complaint(`"a"`, `"Süd 倉庫"`) == "accepted"
 
 test "a station's name can't pass for a step of the route above it" {
-  expect complaint(`"b"`, `"  slide left 900 mm"`) != "accepted"
+  expect complaint(`"b"`, `"  slide left 900 mm"`)
+    == `"stations[1].name": can't be blank, begin with a space or have control characters`
 }
