@@ -8,6 +8,10 @@
   circle that touches an obstacle or a wall is blocked.
 - **Where does the robot start, and where does the floor end?** The spec doesn't say, so the input
   gives a start and a rectangular floor, whose edges are walls.
+- **Do routes have to be the shortest?** The spec asks for example routes, so the search keeps just
+  one way into each free area. On small floors drawn at random, about 1 route in 500 cost a quarter
+  more than the best that a finer search found, and the worst 59% more. Shortest routes would need
+  a slower search.
 
 ## Rules that must always hold
 1. A printed route never brings any part of the robot or its load into contact with an obstacle or

@@ -37,12 +37,12 @@ millimeters, up to a billion either side of 0. x grows to the east, and y to the
 ## How the robot moves
 It faces one of the four headings, and moves forward, backward or **sideways** by whole millimeters.
 It turns on the spot, and only where the circle about its pivot that encloses the whole footprint is
-clear. Touching counts as a collision. A route may pass 1 mm from an obstacle, so **add your safety
-margin to each load**. Routes are short, but not always the shortest.
+clear. Touching counts as a collision, so a gap has to be 2 mm wider than the load. A route may pass
+1 mm from an obstacle, so **add your safety margin to each load**. Most routes are close to the
+shortest, but one may go the long way around a rack, and be half as long again.
 
 On one core, a warehouse of 10,000 racks takes 1 to 2 seconds for each load, and as long again for
-each proposal that blocks one of that load's routes. Each route that's printed there adds about a
-millisecond.
+each proposal that blocks one of that load's routes. Each printed route adds about a millisecond.
 
 ## What's proved
 These hold for every layout that the program accepts. They're about the routes and results as the
@@ -70,7 +70,10 @@ The proofs take Stet's own libraries, such as its sorting, to work as they say.
 - Reading the layout, including which field becomes which edge or extent, and the exit codes.
 - Putting the results into words: the names, counts, order and numbers in the report, its "room to
   turn there", and which obstacles are tried under each proposal's title.
+- Whether a heading is the one that a station asks for. The proofs use the program's own test of it.
 - That routes are short, and have no needless steps. Only a few examples test that.
+- That long walls and racks, even rooms inside rooms, don't cut the floor into too many pieces to
+  search quickly.
 
 Two tests check every line of a report, and drive each route as it's worded:
 - src/main.tests runs the command on 200 small layouts that are drawn at random, and compares it
