@@ -104,7 +104,7 @@ fn split(region: Rect, holes: [Rect]) -> List<Rect> {
 // A cut runs right across the region, and through any holes in its way. Taking the holes in a fixed
 // order lets a regular layout, such as rooms inside rooms, have each one cut by most of the others.
 // So this draws one at random, from a seed that gives a layout the same report every time.
-fn hole_to_cut(region: Rect, holes: [Rect]) -> Rect {
+pub fn hole_to_cut(region: Rect, holes: [Rect]) -> Rect {
   proved require holes.size > 0
   claim holes.has(result)
 
