@@ -106,7 +106,7 @@ pub fn Circle.blocked_around(self, center: Point, obstacle: Rect) -> Rect {
 }
 
 // How far the circle reaches to each side along a line that's `distance` from its center.
-fn Circle.half_chord(self, distance: Int) -> Int {
+pub fn Circle.half_chord(self, distance: Int) -> Int {
   proved require length_squared(0, distance) <= @radius_squared
   claim never panics
   claim length_squared(result, distance) <= @radius_squared

@@ -9,6 +9,9 @@ pub fn Span.meets(self, other: Span) -> Bool { @low <= other.high and other.low 
 
 pub fn Span.nearest_to(self, at: Int) -> Int { at.clamp(@low, @high) }
 
+// How far `at` is from the span's nearest end, or 0 if it's inside.
+pub fn Span.distance_to(self, at: Int) -> Int { (@nearest_to(at) - at).abs() }
+
 // The parts of this span that are in none of `covers`, from low to high.
 pub fn Span.gaps(self, take covers: List<Span>) -> List<Span> {
   covers.sort_by(cover => cover.low)

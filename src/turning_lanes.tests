@@ -1,0 +1,39 @@
+import ./geometry { max_millimeters }
+import ./model { Model }
+import ./robot { Footprint, Heading }
+import ./samples { SmallFootprint, SmallRect, points_of, rect, small_floor, small_room }
+
+test "finds the lanes and places that trying every point does" (
+  obstacles: List<SmallRect>,
+  load: SmallFootprint,
+  region: SmallRect,
+  heading: Heading,
+) {
+  model = Model.new(small_floor, obstacles.map(small => small.rect()), load.footprint())
+  (room, circle) = (small_room(obstacles), Circle.around(load.footprint()))
+  window = Strip.of(heading, region.rect().intersection(small_floor))
+  lanes = turning_lanes(room, circle, window)
+  for at in points_of(window.rect()) {
+    lane = window.lane_through(at)
+    spot = Strip.of(heading, rect(at.x, at.y, at.x, at.y))
+    expect lanes.any(open => open.meets(spot.lanes))
+      == points_of(lane.rect()).any(other => model.has_room_to_turn(other))
+    expect turning_places(room, circle, lane).any(places => places.meets(spot.stretch))
+      == model.has_room_to_turn(at)
+  }
+}
+
+test "finds the one lane in a billion where the circle fits a crossing" {
+  (far, x, y) = (max_millimeters, 300_000_000, 400_000_000)
+  floor = rect(-far, -far, far, far)
+  room = Room.new(floor, [
+    rect(-far, -far, -x, -y),
+    rect(-far, y, -x, far),
+    rect(x + 2, -far, far, -y),
+    rect(x + 2, y, far, far),
+  ])
+
+  circle = Circle.around(Footprint { front: 500_000_000, back: 0, left: 0, right: 0 })
+  expect turning_lanes(room, circle, Strip.of(:north, floor)) == [Span { low: 1, high: 1 }]
+  expect turning_lanes(room, circle, Strip.of(:west, floor)) == [Span { low: 0, high: 0 }]
+}
