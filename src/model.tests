@@ -67,6 +67,30 @@ pub fn Model.reachable_from(self, start: Pose) -> Set<Pose> {
   reached
 }
 
+// The fewest turns that lead to each pose that the robot can reach without sliding.
+pub fn Model.turns_from(self, start: Pose) -> Map<Pose, Int> {
+  var fewest = Map<Pose, Int>(), pending = Deque<(Pose, Int)>()
+  pending.push_back((start, 0))
+  while pending.pop_front() is some((pose, turns)) {
+    if fewest.has(pose) or not @fits(pose) { continue }
+    fewest[pose] = turns
+    for length in [1, -1] { pending.push_front((driven(pose, length), turns)) }
+
+    if @has_room_to_turn(pose.at) {
+      for heading in Heading.all { pending.push_back((Pose { ..pose, heading }, turns + 1)) }
+    }
+  }
+
+  fewest
+}
+
+// Where the robot is after it drives forward, or backward if `length` is negative.
+fn driven(from: Pose, length: Int) -> Pose {
+  var shift = Point { x: length, y: 0 }
+  for _ in 0..Int(from.heading) { shift = Point { x: -shift.y, y: shift.x } }
+  Pose { ..from, at: Point { x: from.at.x + shift.x, y: from.at.y + shift.y } }
+}
+
 // Drives the route, and says whether the robot is clear at every millimeter and in every turn.
 pub fn Model.is_clear(self, route: [Pose]) -> Bool {
   var pose = route[0]

@@ -29,6 +29,20 @@ pub fn RectIndex.new(take rects: List<Rect>) -> RectIndex {
   RectIndex { rects, hulls: Box.of(RectIndex.new(hulls)) }
 }
 
+// Replaces one rectangle, and fits the hulls above it to what they now hold.
+pub fn RectIndex.replace(edit self, at: Size, rect: Rect) {
+  @rects[at] = rect
+  if edit @hulls is some(hulls) {
+    group = at / group_size
+    var hull = rect
+    for i in group * group_size..min((group + 1) * group_size, @rects.size) {
+      hull = hull.hull(@rects[i])
+    }
+
+    hulls.replace(group, hull)
+  }
+}
+
 // The positions in `rects` of those that meet `area`.
 pub fn RectIndex.meeting(self, area: Rect) -> List<Size> {
   claim every i in result { i < @rects.size and @rects[i].meets(area) }
