@@ -114,4 +114,30 @@ pub fn Model.is_clear(self, route: [Pose]) -> Bool {
   true
 }
 
+// Expects the route to keep the rules for a load that can't slide. `wanted` is the heading that its
+// station asks for.
+pub fn Model.expect_driven(self, route: [Pose], wanted: Heading?, fewest_turns: Int) {
+  @expect_clear(route)
+  var turns = 0
+  for i in 1..route.size {
+    (from, to) = (route[i - 1], route[i])
+    is_turn = from.heading != to.heading
+    if i > 1 { expect is_turn != (route[i - 2].heading != from.heading) }
+    if is_turn {
+      turns += 1
+      continue
+    }
+
+    length = (to.at.x - from.at.x).abs() + (to.at.y - from.at.y).abs()
+    if to == driven(from, length) { continue }
+    expect to == driven(from, -length)
+
+    heading = Heading.all[(Int(to.heading) + 2) % 4]
+    could_go_forward = @is_clear([Pose { ..from, heading }, Pose { ..to, heading }])
+    expect i == 1 or not could_go_forward or (i == route.size - 1 and wanted == to.heading)
+  }
+
+  expect turns == fewest_turns
+}
+
 pub fn Model.expect_clear(self, route: [Pose]) { expect @is_clear(route) }

@@ -9,6 +9,13 @@ pub data Footprint { front: Extent, back: Extent, left: Extent, right: Extent }
 // In counterclockwise order, so the next one is always a quarter turn to the left.
 pub type Heading = east | north | west | south
 
+pub table Heading.opposite(self) -> Heading {
+  :east  => :west
+  :north => :south
+  :west  => :east
+  :south => :north
+}
+
 // Where the pivot is, and which way the front points.
 pub data Pose { at: Point, heading: Heading }
 

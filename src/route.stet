@@ -91,6 +91,16 @@ pub fn can_follow(room: Room, footprint: Footprint, start: Pose, poses: [Pose]) 
   true
 }
 
+// Whether any step goes sideways.
+pub fn has_slide(poses: [Pose]) -> Bool {
+  for i in 1..poses.size {
+    (from, to) = (poses[i - 1], poses[i])
+    if from.at != to.at and direction(from, to.at) is :left | :right { return true }
+  }
+
+  false
+}
+
 // Whether the robot can move to `corner` and on to `to.at`, and then turn there if it has to.
 pub spec fn is_hop_by(
   room: Room,

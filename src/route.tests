@@ -59,3 +59,9 @@ test "a straight run becomes one move, however many waypoints it has" {
   waypoints = List.filled_by(1000, i => pose(5 + i, 5 + i % 2, :east)) + [pose(1500, 5, :east)]
   expect straightened(room, long_load, waypoints) == [start, pose(1500, 5, :east)]
 }
+
+test "driving and turning aren't sliding, but a millimeter to either side is" {
+  expect not has_slide([start, pose(2, 5, :east), pose(2, 5, :north), pose(2, 9, :north)])
+  expect has_slide([start, pose(9, 5, :east), pose(9, each(4, 6), :east)])
+  expect has_slide([start, pose(5, 5, :south), pose(each(4, 6), 5, :south)])
+}
