@@ -2,7 +2,7 @@
 import json { Json }
 import ./geometry { Point, Rect, max_millimeters }
 import ./reach { Goal }
-import ./robot { Extent, Footprint, Heading, Pose }
+import ./robot { Extent, Footprint, Heading, Motion, Pose }
 
 pub type Coordinate = Int where -max_millimeters <= it <= max_millimeters
 
@@ -21,7 +21,16 @@ pub data Block {
 
 pub data Start { x: Coordinate, y: Coordinate, heading: Heading }
 pub data Station { name: Name, x: Coordinate, y: Coordinate, heading: Heading? }
-pub data Load { name: Name, front: Extent, back: Extent, left: Extent, right: Extent }
+
+pub data Load {
+  name: Name,
+  front: Extent,
+  back: Extent,
+  left: Extent,
+  right: Extent,
+  slides: Bool = true,
+}
+
 pub data Proposal { name: Name, obstacles: List<Block> }
 
 pub data Layout {
@@ -80,4 +89,8 @@ pub fn Station.goal(self) -> Goal { Goal { at: Point { x: @x, y: @y }, heading: 
 
 pub fn Load.footprint(self) -> Footprint {
   Footprint { front: @front, back: @back, left: @left, right: @right }
+}
+
+pub fn Load.motion(self) -> Motion {
+  if @slides { :sliding } else { :driving_only }
 }

@@ -48,6 +48,20 @@ test "says what's wrong with a layout" {
   expect complaint(`"bar"`, `"box"`) == `two loads are named "box"`
 }
 
+test "a load slides unless it says that it doesn't" {
+  expect parse(source).loads[0].motion() == :sliding
+  expect parse(source.replace(`"back": 8`, `"back": 8, "slides": true`)).loads[0].motion()
+    == :sliding
+  expect parse(source.replace(`"back": 8`, `"back": 8, "slides": false`)).loads
+      .map(load => load.motion())
+    == [:driving_only, :sliding]
+
+  value = each(`"no"`, `"false"`, "0", "1", "[]")
+  expect complaint(`"back": 8`, "\"back\": 8, \"slides\": {value}")
+    == `"loads[0].slides": must be true or false`
+  expect complaint(`"back": 8`, `"back": 8, "slides": null`) == `"loads[0].slides": is null`
+}
+
 test "no slip can hide an obstacle, or a station's heading" {
   expect complaint(`"start"`, `"obstacles": [], "start"`) == `"obstacles": appears twice`
   expect complaint(`"north": 4`, `"north": 4, "north": 2`) == `"obstacles[0].north": appears twice`

@@ -1,7 +1,8 @@
 // One load's routes to the stations, and what new obstacles would do to them.
+import ./driving { Driving }
 import ./geometry { Rect, are_in_range }
 import ./reach { Goal, Reach, is_reachable, leads_to }
-import ./robot { Footprint, Pose }
+import ./robot { Footprint, Motion, Pose }
 import ./room { Room }
 import ./route { can_follow }
 
@@ -11,46 +12,93 @@ pub data Trip { goal: Goal, route: List<Pose>? }
 pub type Plan {
   pub readonly room: Room,
   pub readonly footprint: Footprint,
+  pub readonly motion: Motion,
   pub readonly start: Pose,
   pub readonly trips: List<Trip>,
 }
-  claim every trip in @trips { is_right(@room, @footprint, @start, trip) }
+  claim every trip in @trips { is_right(@room, @footprint, @motion, @start, trip) }
 
-pub spec fn is_right(room: Room, footprint: Footprint, start: Pose, trip: Trip) -> Bool {
+pub spec fn is_right(
+  room: Room,
+  footprint: Footprint,
+  motion: Motion,
+  start: Pose,
+  trip: Trip,
+) -> Bool {
   match trip.route {
-    some(route) => leads_to(room, footprint, start, trip.goal, route)
-    none => not is_reachable(room, footprint, start, trip.goal)
+    some(route) => leads_to(room, footprint, motion, start, trip.goal, route)
+    none => not is_reachable(room, footprint, motion, start, trip.goal)
   }
 }
 
-pub fn Plan.new(room: Room, footprint: Footprint, start: Pose, goals: [Goal]) -> Plan {
-  claim identical(result.room, room), result.footprint == footprint, result.start == start
+pub fn Plan.new(
+  room: Room,
+  footprint: Footprint,
+  motion: Motion,
+  start: Pose,
+  goals: [Goal],
+) -> Plan {
+  claim identical(result.room, room), result.footprint == footprint
+  claim result.motion == motion, result.start == start
   claim result.trips.size == goals.size
   claim every i in 0..goals.size { result.trips[i].goal == goals[i] }
 
-  reach = Reach.explore(room, footprint, start)
+  search = Search.explore(room, footprint, motion, start)
   Plan {
     room,
     footprint,
+    motion,
     start,
-    trips: goals.map(goal => Trip { goal, route: reach.route_to(goal) }),
+    trips: goals.map(goal => Trip { goal, route: search.route_to(goal) }),
+  }
+}
+
+// Each way of moving has its own search.
+type Search = sliding(Reach) | driving_only(Driving)
+
+fn Search.explore(room: Room, footprint: Footprint, motion: Motion, start: Pose) -> Search {
+  claim result.is_for(room, footprint, motion, start)
+
+  match motion {
+    :sliding => :sliding(Reach.explore(room, footprint, start))
+    :driving_only => :driving_only(Driving.explore(room, footprint, start))
+  }
+}
+
+spec fn Search.is_for(self, room: Room, footprint: Footprint, motion: Motion, start: Pose) -> Bool {
+  match self {
+    :sliding(reach) => motion is :sliding
+      and identical(reach.room, room)
+      and reach.footprint == footprint
+      and reach.start == start
+    :driving_only(driving) => motion is :driving_only
+      and identical(driving.room, room)
+      and driving.footprint == footprint
+      and driving.start == start
+  }
+}
+
+fn Search.route_to(self, goal: Goal) -> List<Pose>? {
+  match self {
+    :sliding(reach) => reach.route_to(goal)
+    :driving_only(driving) => driving.route_to(goal)
   }
 }
 
 pub type Impact = already_unreachable | same_route | detour(List<Pose>) | cut_off
 
 pub spec fn Plan.is_impact(self, changed: Room, trip: Trip, impact: Impact) -> Bool {
-  was_reachable = is_reachable(@room, @footprint, @start, trip.goal)
-  is_still_reachable = is_reachable(changed, @footprint, @start, trip.goal)
+  was_reachable = is_reachable(@room, @footprint, @motion, @start, trip.goal)
+  is_still_reachable = is_reachable(changed, @footprint, @motion, @start, trip.goal)
   match impact {
     :already_unreachable => not was_reachable and not is_still_reachable
     :same_route => was_reachable
       and trip.route is some(route)
-      and leads_to(changed, @footprint, @start, trip.goal, route)
+      and leads_to(changed, @footprint, @motion, @start, trip.goal, route)
     :detour(detour) => was_reachable
       and trip.route is some(route)
-      and not leads_to(changed, @footprint, @start, trip.goal, route)
-      and leads_to(changed, @footprint, @start, trip.goal, detour)
+      and not leads_to(changed, @footprint, @motion, @start, trip.goal, route)
+      and leads_to(changed, @footprint, @motion, @start, trip.goal, detour)
     :cut_off => was_reachable and not is_still_reachable
   }
 }
@@ -62,17 +110,13 @@ pub fn Plan.impacts(self, changed: Room) -> List<Impact> {
   claim every i in 0..@trips.size { @is_impact(changed, @trips[i], result[i]) }
 
   // Many obstacles are in no route's way, so the room is explored only once a route is blocked.
-  var reach: Reach? = none
+  var search: Search? = none
   var found = List<Impact>()
   for trip in @trips {
-    invariant if reach is some(explored) {
-      identical(explored.room, changed)
-        and explored.footprint == @footprint
-        and explored.start == @start
-    }
+    invariant if search is some(explored) { explored.is_for(changed, @footprint, @motion, @start) }
 
     some(route) = trip.route else {
-      proof more_barriers_never_help(@room, changed, @footprint, @start, trip.goal)
+      proof more_barriers_never_help(@room, changed, @footprint, @motion, @start, trip.goal)
       found.push(:already_unreachable)
       continue
     }
@@ -82,8 +126,11 @@ pub fn Plan.impacts(self, changed: Room) -> List<Impact> {
       continue
     }
 
-    if reach is none { reach = Reach.explore(changed, @footprint, @start) }
-    found.push(if reach?.route_to(trip.goal) is some(detour) { :detour(detour) } else { :cut_off })
+    if search is none {
+      search = Search.explore(changed, @footprint, @motion, @start)
+    }
+
+    found.push(if search?.route_to(trip.goal) is some(detour) { :detour(detour) } else { :cut_off })
   }
 
   found
@@ -95,27 +142,29 @@ pub proof fn adding_obstacles_never_helps(
   fewer: [Rect],
   more: [Rect],
   footprint: Footprint,
+  motion: Motion,
   start: Pose,
   goals: [Goal],
 ) {
   require floor.is_in_range(), are_in_range(more)
   require every obstacle in fewer { more.has(obstacle) }
-  claim if Plan.new(Room.new(floor, fewer), footprint, start, goals) returns before {
-    if Plan.new(Room.new(floor, more), footprint, start, goals) returns after {
+  claim if Plan.new(Room.new(floor, fewer), footprint, motion, start, goals) returns before {
+    if Plan.new(Room.new(floor, more), footprint, motion, start, goals) returns after {
       every i in 0..goals.size {
         if after.trips[i].route is not none { before.trips[i].route is not none }
       }
     }
   } by {
     prove every goal in goals {
-      if is_reachable(Room.new(floor, more), footprint, start, goal) {
-        is_reachable(Room.new(floor, fewer), footprint, start, goal)
+      if is_reachable(Room.new(floor, more), footprint, motion, start, goal) {
+        is_reachable(Room.new(floor, fewer), footprint, motion, start, goal)
       }
     } by {
       more_barriers_never_help(
         Room.new(floor, fewer),
         Room.new(floor, more),
         footprint,
+        motion,
         start,
         goal,
       )
@@ -127,17 +176,18 @@ proof fn more_barriers_never_help(
   room: Room,
   changed: Room,
   footprint: Footprint,
+  motion: Motion,
   start: Pose,
   goal: Goal,
 ) {
   require changed.has_all_of(room)
-  claim if is_reachable(changed, footprint, start, goal) {
-    is_reachable(room, footprint, start, goal)
+  claim if is_reachable(changed, footprint, motion, start, goal) {
+    is_reachable(room, footprint, motion, start, goal)
   }
 
   prove every poses: List<Pose> {
-    if leads_to(changed, footprint, start, goal, poses) {
-      leads_to(room, footprint, start, goal, poses)
+    if leads_to(changed, footprint, motion, start, goal, poses) {
+      leads_to(room, footprint, motion, start, goal, poses)
     }
   }
 }

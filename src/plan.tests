@@ -1,19 +1,24 @@
 import random
 import ./model { Model }
+import ./route { has_slide }
 import ./samples { points_of, random_post, scattered_scene, small_floor }
 
 test "a post cuts off what the model loses, and opens nothing" {
+  motion = each(Motion.all)
   var rng = random.new(each(0..100))
   scene = scattered_scene(edit rng)
   post = random_post(edit rng)
   model = Model.new(small_floor, scene.obstacles + [post], scene.footprint)
-  reachable = model.reachable_from(scene.start)
+  reachable = match motion {
+    :sliding => model.reachable_from(scene.start)
+    :driving_only => Set.of(model.turns_from(scene.start).keys())
+  }
 
   room = Room.new(small_floor, scene.obstacles)
   changed = room.with_obstacles([post])
-  after = Reach.explore(changed, scene.footprint, scene.start)
+  after = Search.explore(changed, scene.footprint, motion, scene.start)
   goals = points_of(small_floor).map(at => Goal { at, heading: :west })
-  plan = Plan.new(room, scene.footprint, scene.start, goals)
+  plan = Plan.new(room, scene.footprint, motion, scene.start, goals)
 
   for i, impact in plan.impacts(changed) {
     target = Pose { at: goals[i].at, heading: :west }
@@ -26,6 +31,7 @@ test "a post cuts off what the model loses, and opens nothing" {
         expect not model.is_clear(plan.trips[i].route else [])
         expect route.first() == scene.start and route.last() == target
         model.expect_clear(route)
+        expect motion is :sliding or not has_slide(route)
       }
     }
   }

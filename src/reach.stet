@@ -6,9 +6,11 @@ import ./free_areas { FreeArea, free_areas }
 import ./frontier { Depth, Frontier, Visit }
 import ./geometry { Point, Rect }
 import ./rect_index { RectIndex, z_order }
-import ./robot { Footprint, Heading, Pose }
+import ./robot { Footprint, Heading, Motion, Pose }
 import ./room { Room }
-import ./route { are_waypoints, can_follow, is_between, is_hop, is_route, is_step, straightened }
+import ./route {
+  are_waypoints, can_follow, is_between, is_hop, is_route, is_step, never_slides, straightened,
+}
 import ./turning { turning_spot }
 
 // Where the robot has to get to. With no heading, any will do.
@@ -24,16 +26,25 @@ pub spec fn Goal.is_end_of(self, poses: [Pose]) -> Bool {
 pub spec fn leads_to(
   room: Room,
   footprint: Footprint,
+  motion: Motion,
   start: Pose,
   goal: Goal,
   poses: [Pose],
 ) -> Bool {
-  is_route(room, footprint, start, poses) and goal.is_end_of(poses)
+  is_route(room, footprint, start, poses)
+    and goal.is_end_of(poses)
+    and (motion is :sliding or never_slides(poses))
 }
 
 // Whether any legal route leads to the goal. This knows nothing of areas or of the search.
-pub spec fn is_reachable(room: Room, footprint: Footprint, start: Pose, goal: Goal) -> Bool {
-  any poses: List<Pose> { leads_to(room, footprint, start, goal, poses) }
+pub spec fn is_reachable(
+  room: Room,
+  footprint: Footprint,
+  motion: Motion,
+  start: Pose,
+  goal: Goal,
+) -> Bool {
+  any poses: List<Pose> { leads_to(room, footprint, motion, start, goal, poses) }
 }
 
 pub type Reach {
@@ -180,14 +191,14 @@ fn cost_after(visit: Visit, footprint: Footprint, to: Pose) -> Int {
 // A route from the start to the goal, or none if there isn't any.
 pub fn Reach.route_to(self, goal: Goal) -> List<Pose>? {
   claim never panics except ["deep recursion", cost_after]
-  claim if result is some(poses) { leads_to(@room, @footprint, @start, goal, poses) }
-  claim (result is not none) == is_reachable(@room, @footprint, @start, goal)
+  claim if result is some(poses) { leads_to(@room, @footprint, :sliding, @start, goal, poses) }
+  claim (result is not none) == is_reachable(@room, @footprint, :sliding, @start, goal)
 
   last = try @cheapest_area_at(goal)
   poses = straightened(@room, @footprint, @waypoints(last, goal.at))
 
   // So the check below always passes. It's cheap, and stays as a last defense for the robot.
-  prove leads_to(@room, @footprint, @start, goal, poses)
+  prove leads_to(@room, @footprint, :sliding, @start, goal, poses)
   is_at_goal = poses.last() is some(end) and end.at == goal.at and goal.accepts(end.heading)
   if not (is_at_goal and can_follow(@room, @footprint, @start, poses)) {
     panic("a planned route is clear, and ends at its goal")

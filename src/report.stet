@@ -16,7 +16,9 @@ pub fn report(layout: Layout) -> Text {
 
   room = Room.new(layout.floor.rect(), rects(layout.obstacles))
   goals = layout.stations.map(station => station.goal())
-  plans = layout.loads.map(load => Plan.new(room, load.footprint(), layout.start.pose(), goals))
+  plans = layout.loads.map(load => {
+    Plan.new(room, load.footprint(), load.motion(), layout.start.pose(), goals)
+  })
 
   prove every i, load in layout.loads { is_plan_for(layout, load, plans[i]) }
 
@@ -52,6 +54,7 @@ spec fn is_plan_for(layout: Layout, load: Load, plan: Plan) -> Bool {
         == (is_among(rect, layout.obstacles) or walls(layout.floor.rect()).has(rect))
     })
     and plan.footprint == load.footprint()
+    and (plan.motion is :sliding) == load.slides
     and plan.start == layout.start.pose()
     and plan.trips.size == layout.stations.size
     and every i, station in layout.stations { plan.trips[i].goal == station.goal() }
@@ -66,8 +69,9 @@ fn load_section(layout: Layout, load: Load, plan: Plan) -> Text {
 
   reached_count = plan.trips.count(trip => trip.route is not none)
   total = station_count(plan.trips.size)
+  manner = if load.slides { "" } else { " without sliding" }
 
-  var text = "Load {load.name}: reaches {reached_count} of {total}\n"
+  var text = "Load {load.name}: reaches {reached_count} of {total}{manner}\n"
   for i, trip in plan.trips {
     name = layout.stations[i].name
     if trip.route is some(route) {

@@ -6,6 +6,9 @@ pub type Extent = Int where 0 <= it <= max_millimeters
 // How far the robot and its load reach from the pivot, which is the point that it turns about.
 pub data Footprint { front: Extent, back: Extent, left: Extent, right: Extent }
 
+// Every robot drives forward and backward, and turns on the spot. Some also slide sideways.
+pub type Motion = sliding | driving_only
+
 // In counterclockwise order, so the next one is always a quarter turn to the left.
 pub type Heading = east | north | west | south
 

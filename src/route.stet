@@ -62,6 +62,15 @@ pub spec fn is_route(room: Room, footprint: Footprint, start: Pose, poses: [Pose
     and every i in 1..poses.size { is_step(room, footprint, poses[i - 1], poses[i]) }
 }
 
+// Whether the robot ends up neither to the left nor to the right of where it was.
+pub spec fn keeps_lane(from: Pose, to: Point) -> Bool {
+  as_seen(from.heading, to.x - from.at.x, to.y - from.at.y).1 == 0
+}
+
+pub spec fn never_slides(poses: [Pose]) -> Bool {
+  every i in 1..poses.size { keeps_lane(poses[i - 1], poses[i].at) }
+}
+
 pub spec fn is_in_range(poses: [Pose]) -> Bool {
   every pose in poses { pose.at.is_in_range() }
 }
