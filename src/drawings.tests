@@ -7,7 +7,7 @@ import ./robot { Footprint, Heading, Pose }
 import ./samples { points_of, rect }
 
 pub data DrawnStation { name: Text, at: Point, heading: Heading? }
-pub data DrawnLoad { name: Text, footprint: Footprint }
+pub data DrawnLoad { name: Text, footprint: Footprint, slides: Bool? = none }
 pub data DrawnProposal { name: Text, obstacles: List<Rect> }
 
 pub data Drawing {
@@ -52,6 +52,15 @@ pub fn random_drawing(edit rng: random.Rng) -> Drawing {
   Drawing { floor, obstacles, start, stations, loads, proposals }
 }
 
+// The same layout, where each load is followed by one of its size that can't slide.
+pub fn Drawing.with_both_kinds(self) -> Drawing {
+  loads: List<DrawnLoad> = @loads.flat_map(load => {
+    [DrawnLoad { ..load, slides: true }, DrawnLoad { ..load, name: "{load.name}b", slides: false }]
+  })
+
+  Drawing { ..self, loads }
+}
+
 // Most are well inside the floor, but some are on a wall or beyond it.
 fn random_point(edit rng: random.Rng, floor: Rect) -> Point {
   margin = if rng.below(5) == 0 { -3 } else { 3 }
@@ -87,8 +96,9 @@ pub fn Drawing.json(self) -> Text {
 
   loads = @loads.map(load => {
     Footprint { front, back, left, right } = load.footprint
+    slides = if load.slides is some(value) { ", \"slides\": {value}" } else { "" }
     "\{\"name\": \"{load.name}\", \"front\": {front}, \"back\": {back}, "
-      + "\"left\": {left}, \"right\": {right}}"
+      + "\"left\": {left}, \"right\": {right}{slides}}"
   })
 
   proposals = @proposals.map(proposal => {

@@ -31,6 +31,39 @@ test "every line of a drawn layout's report agrees with the model" with scenario
   })
 }
 
+test "so does every line, when loads that can't slide are mixed in" with scenarios {
+  var rng = random.new(each(0..2 * drawing_count))
+  drawing = random_drawing(edit rng).with_both_kinds()
+  with_tool(() => {
+    outcome = run_command("", input: drawing.json())
+    expect outcome.exit_code == 0 and outcome.stderr == ""
+    expect_report(drawing, outcome.stdout)
+  })
+}
+
+test "the drawn loads that can't slide give every kind of line that they can, many times" {
+  var printed = ""
+  for seed in 0..2 * drawing_count {
+    var rng = random.new(seed)
+    var drawing = random_drawing(edit rng).with_both_kinds()
+    drawing.loads.retain(load => load.slides == false)
+    printed.add(report.report(layout.parse(drawing.json())))
+  }
+
+  for words in [
+    "only by sliding", "has no route", "cut off", "by another route", "drive backward",
+  ] {
+    expect printed.count(words) >= 30
+  }
+}
+
+test "saying that a load slides changes nothing" with scenarios {
+  input = example.replace(`"right": 400`, `"right": 400, "slides": true`)
+  with_tool(() => {
+    expect run_command("", input: input) == CommandResult { stdout: example_report }
+  })
+}
+
 test "the drawn layouts give every kind of line, many times" {
   var printed = ""
   for seed in 0..drawing_count {

@@ -3,7 +3,7 @@ import ./circle { Circle }
 import ./geometry { Point, Rect, are_in_range }
 import ./layout { Block, Layout, Load }
 import ./plan { Plan }
-import ./reach { Goal }
+import ./reach { Goal, Reach, is_reachable }
 import ./robot { Heading, Pose }
 import ./room { Room, walls }
 import ./route { direction, is_in_range, route_is_in_range }
@@ -71,6 +71,13 @@ fn load_section(layout: Layout, load: Load, plan: Plan) -> Text {
   total = station_count(plan.trips.size)
   manner = if load.slides { "" } else { " without sliding" }
 
+  // This second search is only needed to say why a station is out of reach.
+  by_sliding: Reach? = if not load.slides and reached_count < plan.trips.size {
+    Reach.explore(plan.room, plan.footprint, plan.start)
+  } else {
+    none
+  }
+
   var text = "Load {load.name}: reaches {reached_count} of {total}{manner}\n"
   for i, trip in plan.trips {
     name = layout.stations[i].name
@@ -81,7 +88,8 @@ fn load_section(layout: Layout, load: Load, plan: Plan) -> Text {
       proof route_is_in_range(plan.room, plan.footprint, route)
       text.add(directions(route, "    "))
     } else {
-      text.add("  {name}: unreachable, {why_unreachable(plan, trip.goal).words}\n")
+      could_slide = by_sliding?.route_to(trip.goal) is not none
+      text.add("  {name}: unreachable, {why_unreachable(plan, trip.goal, could_slide).words}\n")
     }
   }
 
@@ -120,9 +128,11 @@ table Reason      | words: Str {
   blocked_start   | "the load doesn't fit at the start"
   blocked_station | "the load doesn't fit there"
   no_route        | "the load fits there but has no route"
+  only_by_sliding | "the load could get there only by sliding"
 }
 
-fn why_unreachable(plan: Plan, goal: Goal) -> Reason {
+fn why_unreachable(plan: Plan, goal: Goal, could_slide: Bool) -> Reason {
+  proved require could_slide == is_reachable(plan.room, plan.footprint, :sliding, plan.start, goal)
   spec can_start = plan.room.may_stand(plan.footprint, plan.start)
   spec can_end = any heading: Heading {
     goal.accepts(heading) and plan.room.may_stand(plan.footprint, Pose { at: goal.at, heading })
@@ -131,7 +141,8 @@ fn why_unreachable(plan: Plan, goal: Goal) -> Reason {
   claim match result {
     :blocked_start => not can_start
     :blocked_station => can_start and not can_end
-    :no_route => can_start and can_end
+    :no_route => can_start and can_end and not could_slide
+    :only_by_sliding => could_slide
   }
 
   fits_there = Heading.all.any(heading => {
@@ -142,6 +153,8 @@ fn why_unreachable(plan: Plan, goal: Goal) -> Reason {
     :blocked_start
   } else if not fits_there {
     :blocked_station
+  } else if could_slide {
+    :only_by_sliding
   } else {
     :no_route
   }

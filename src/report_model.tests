@@ -31,6 +31,18 @@ pub fn expect_report(drawing: Drawing, report: Str) {
   expect reader.rest == ""
 }
 
+// Where a load can get to, and if it can't slide, with how few turns.
+data Travel { reachable: Set<Pose>, turns: Map<Pose, Int>? }
+
+fn Travel.new(model: Model, start: Pose, load: DrawnLoad) -> Travel {
+  if load.slides != false {
+    return Travel { reachable: model.reachable_from(start), turns: none }
+  }
+
+  turns = model.turns_from(start)
+  Travel { reachable: Set.of(turns.keys()), turns }
+}
+
 type Reader { rest: Text, is_at_top: Bool = true }
 
 fn Reader.next_line(edit self) -> Text {
@@ -50,22 +62,27 @@ fn Reader.expect_title(edit self, title: Str) {
 
 fn Reader.expect_load(edit self, drawing: Drawing, load: DrawnLoad) -> Routes {
   model = Model.new(drawing.floor, drawing.obstacles, load.footprint)
-  reachable = model.reachable_from(drawing.start)
+  travel = Travel.new(model, drawing.start, load)
+  reachable = travel.reachable
+  by_sliding = model.reachable_from(drawing.start)
   reached_count = drawing.stations.count(station => is_reached(station, reachable))
   total = stations(drawing.stations.size)
-  @expect_title("Load {load.name}: reaches {reached_count} of {total}")
+  manner = if load.slides == false { " without sliding" } else { "" }
+  @expect_title("Load {load.name}: reaches {reached_count} of {total}{manner}")
 
   var routes: Routes = []
   for station in drawing.stations {
     if is_reached(station, reachable) {
       room = if model.has_room_to_turn(station.at) { "room" } else { "no room" }
       @expect_line("  {station.name}: reachable, with {room} to turn there")
-      routes.push(@expect_route("    ", model, drawing.start, station))
+      routes.push(@expect_route("    ", model, travel, drawing.start, station))
       continue
     }
 
     reason = if not model.fits(drawing.start) {
       "doesn't fit at the start"
+    } else if is_reached(station, by_sliding) {
+      "could get there only by sliding"
     } else if poses_at(station).any(pose => model.fits(pose)) {
       "fits there but has no route"
     } else {
@@ -87,7 +104,8 @@ fn Reader.expect_impacts(
   added: [Rect],
 ) {
   model = Model.new(drawing.floor, drawing.obstacles + added, load.footprint)
-  reachable = model.reachable_from(drawing.start)
+  travel = Travel.new(model, drawing.start, load)
+  reachable = travel.reachable
   var lost_count = 0
   for i, station in drawing.stations {
     if routes[i] is not none and not is_reached(station, reachable) { lost_count += 1 }
@@ -100,7 +118,7 @@ fn Reader.expect_impacts(
       @expect_line("    {station.name}: cut off")
     } else if not model.is_clear(route) {
       @expect_line("    {station.name}: still reachable, by another route")
-      _ = @expect_route("      ", model, drawing.start, station)
+      _ = @expect_route("      ", model, travel, drawing.start, station)
     }
   }
 }
@@ -109,6 +127,7 @@ fn Reader.expect_route(
   edit self,
   indent: Str,
   model: Model,
+  travel: Travel,
   start: Pose,
   station: DrawnStation,
 ) -> List<Pose> {
@@ -121,6 +140,11 @@ fn Reader.expect_route(
 
   expect poses_at(station).has(pose)
   model.expect_clear(route)
+  if travel.turns is some(turns) {
+    fewest = poses_at(station).filter_map(end => turns.get(end)).min() else panic("it's reached")
+    model.expect_driven(route, station.heading, fewest)
+  }
+
   route
 }
 
