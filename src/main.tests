@@ -19,6 +19,37 @@ test "prints the example's report, from a file or from standard input" with scen
   })
 }
 
+// Layouts with loads that can't slide, and the reports that the owner expects for them.
+const cases = embed "../test/cases/"
+
+fn case_file(name: Str) -> Text {
+  file = cases.first_where(entry => entry.0 == name) else panic("{name} is a case's file")
+  file.1.utf8_lossy()
+}
+
+test "prints the expected reports for loads that can't slide" with scenarios {
+  name = each(
+    "open-floor",
+    "both-kinds",
+    "two-points-to-turn",
+    "detour",
+    "lopsided-load",
+    "widest-floor",
+  )
+  with_tool(() => {
+    expect run_command("", input: case_file("{name}.json"))
+      == CommandResult { stdout: case_file("{name}.txt") }
+  })
+}
+
+test "a wrong value for slides is a mistake in the layout" with scenarios {
+  input = case_file("detour.json").replace("false", `"no"`)
+  message = "reach-map: \"loads[0].slides\": must be true or false\n"
+  with_tool(() => {
+    expect run_command("", input: input) == CommandResult { exit_code: 1, stderr: message }
+  })
+}
+
 const drawing_count = 200
 
 test "every line of a drawn layout's report agrees with the model" with scenarios {
