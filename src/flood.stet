@@ -6,7 +6,7 @@ import ./rect_index { RectIndex, z_order }
 import ./robot { Footprint, Heading, Pose }
 import ./room { Room }
 import ./strip { Strip, joined }
-import ./turning_lanes { turning_lanes }
+import ./turning_lanes { possible_places, turning_lanes }
 
 // Wave n holds the lanes that the robot can first get into with n turns, each from end to end.
 pub fn flood(room: Room, footprint: Footprint, start: Pose) -> List<List<Strip>> {
@@ -20,7 +20,12 @@ pub fn flood(room: Room, footprint: Footprint, start: Pose) -> List<List<Strip>>
   var waves = List<List<Strip>>(), wave: List<Strip> = [first.lane_through(start.at)]
   while not wave.is_empty() {
     var next = List<Strip>()
-    for strip in wave { unreached.turn_from(room, circle, strip.rect(), edit next) }
+    for strip in wave {
+      // A strip may cross thousands of others, most of them where there's no room to turn.
+      for stretch in possible_places(room, circle, strip) {
+        unreached.turn_from(room, circle, Strip { ..strip, stretch }.rect(), edit next)
+      }
+    }
 
     waves.push(wave)
     wave = joined(next)

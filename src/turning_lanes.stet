@@ -15,6 +15,11 @@ pub fn turning_places(room: Room, circle: Circle, window: Strip) -> List<Span> {
   clear_in_all(circle, barriers_near(room, circle, window), window.lanes, window.stretch)
 }
 
+// Parts of the window's stretch that hold all of its places to turn, and perhaps some others.
+pub fn possible_places(room: Room, circle: Circle, window: Strip) -> List<Span> {
+  maybe_clear(circle, barriers_near(room, circle, window), window.lanes, window.stretch)
+}
+
 // The barriers that the circle could touch from the window, by their lanes and places.
 fn barriers_near(room: Room, circle: Circle, window: Strip) -> List<Strip> {
   room.barriers.meeting(circle.bounds(window.rect()))
@@ -25,7 +30,9 @@ fn barriers_near(room: Room, circle: Circle, window: Strip) -> List<Strip> {
 // often the answer changes, and hardly on how many lanes there are.
 fn open_lanes(circle: Circle, barriers: [Strip], lanes: Span, stretch: Span) -> List<Span> {
   if not clear_in_all(circle, barriers, lanes, stretch).is_empty() { return [lanes] }
-  if lanes.low == lanes.high or is_blocked_in_all(circle, barriers, lanes, stretch) { return [] }
+  if lanes.low == lanes.high or maybe_clear(circle, barriers, lanes, stretch).is_empty() {
+    return []
+  }
 
   middle = lanes.low + (lanes.high - lanes.low) / 2
   open_lanes(circle, barriers, Span { ..lanes, high: middle }, stretch)
@@ -40,13 +47,11 @@ fn clear_in_all(circle: Circle, barriers: [Strip], lanes: Span, stretch: Span) -
 }
 
 // A barrier blocks the least in the lane that's farthest from it.
-fn is_blocked_in_all(circle: Circle, barriers: [Strip], lanes: Span, stretch: Span) -> Bool {
-  covers = barriers.filter_map(barrier => {
+fn maybe_clear(circle: Circle, barriers: [Strip], lanes: Span, stretch: Span) -> List<Span> {
+  stretch.gaps(barriers.filter_map(barrier => {
     is_low_farther = barrier.lanes.distance_to(lanes.low) > barrier.lanes.distance_to(lanes.high)
     blocked_places(circle, barrier, if is_low_farther { lanes.low } else { lanes.high })
-  })
-
-  stretch.gaps(covers).is_empty()
+  }))
 }
 
 // The places in one lane from which the circle touches the barrier.

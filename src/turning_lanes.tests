@@ -20,6 +20,9 @@ test "finds the lanes and places that trying every point does" (
       == points_of(lane.rect()).any(other => model.has_room_to_turn(other))
     expect turning_places(room, circle, lane).any(places => places.meets(spot.stretch))
       == model.has_room_to_turn(at)
+    if model.has_room_to_turn(at) {
+      expect possible_places(room, circle, window).any(places => places.meets(spot.stretch))
+    }
   }
 }
 
