@@ -53,6 +53,14 @@ pub fn Circle.meets(self, center: Point, obstacle: Rect) -> Bool {
   dx * dx + dy * dy <= @radius_squared
 }
 
+// Whether the circle touches the obstacle from all of `centers`, as it does if it touches from
+// their corners.
+pub fn Circle.meets_from_all(self, centers: Rect, obstacle: Rect) -> Bool {
+  [centers.west, centers.east].all(x => {
+    [centers.south, centers.north].all(y => @meets(Point { x, y }, obstacle))
+  })
+}
+
 // A rectangle that meets every obstacle that the circle touches from any of `centers`.
 pub fn Circle.bounds(self, centers: Rect) -> Rect {
   proved require centers.is_in_range()

@@ -47,6 +47,9 @@ fn clear_center(circle: Circle, barriers: [Rect], region: Rect, wanted: Point) -
   nearby = barriers.filter(barrier => barrier.meets(bounds))
   blocker = nearby.first_where(barrier => circle.meets(middle, barrier)) else return middle
 
+  // Without this, one barrier's arc could be traced by the millimeter inside another's shadow.
+  if nearby.any(barrier => circle.meets_from_all(region, barrier)) { return none }
+
   pieces = region.without(circle.blocked_around(middle, blocker))
     .sorted_by(piece => distance(piece, wanted))
   for done, piece in pieces {

@@ -1,3 +1,4 @@
+import tasks
 import ./robot { Footprint }
 import ./samples { SmallFootprint, SmallRect, points_of, rect, small_room }
 
@@ -42,4 +43,17 @@ test "the spot is close to the one that's wanted" {
   circle = Circle.around(Footprint { front: 400, back: 0, left: 300, right: 0 })
   expect turning_spot(room, circle, rect(0, 2000, 90_000, 2000), origin)
     == Point { x: 501, y: 2000 }
+}
+
+test "gives up at once in one barrier's shadow, though another's arc runs through it" {
+  far = 100_000_000
+  room = Room.new(rect(-9 * far, -9 * far, 9 * far, 9 * far), [
+    rect(-3 * far, -3 * far, -3 * far, -3 * far),
+    rect(0, 0, 0, 0),
+  ])
+
+  circle = Circle.around(Footprint { front: 4 * far, back: 0, left: 0, right: 0 })
+  limits = tasks.Limits { cpu: :total(1s) }
+  region = rect(-far, -far, far, far)
+  expect tasks.isolated(limits: limits, () => turning_spot(room, circle, region, origin)) is none
 }
