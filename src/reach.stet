@@ -207,6 +207,13 @@ pub fn Reach.route_to(self, goal: Goal) -> List<Pose>? {
   poses
 }
 
+// Whether there's a route to the goal, which is much quicker to tell than the route is to make.
+pub fn Reach.gets_to(self, goal: Goal) -> Bool {
+  claim result == is_reachable(@room, @footprint, :sliding, @start, goal)
+
+  @cheapest_area_at(goal) is not none
+}
+
 fn Reach.visit(self, area: Size) -> Visit {
   proved require area < @visits.size, @visits[area] is not none
 

@@ -12,6 +12,7 @@ fn expect_same_as_model(obstacles: [Rect], footprint: Footprint, start: Pose) {
     for heading in Heading.all {
       route = reach.route_to(Goal { at, heading })
       expect (route is not none) == reachable.has(Pose { at, heading })
+      expect reach.gets_to(Goal { at, heading }) == reachable.has(Pose { at, heading })
       if route is some(poses) {
         expect poses.first() == start and poses.last() == Pose { at, heading }
         model.expect_clear(poses)

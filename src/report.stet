@@ -88,7 +88,7 @@ fn load_section(layout: Layout, load: Load, plan: Plan) -> Text {
       proof route_is_in_range(plan.room, plan.footprint, route)
       text.add(directions(route, "    "))
     } else {
-      could_slide = by_sliding?.route_to(trip.goal) is not none
+      could_slide = by_sliding is some(reach) and reach.gets_to(trip.goal)
       text.add("  {name}: unreachable, {why_unreachable(plan, trip.goal, could_slide).words}\n")
     }
   }
