@@ -59,16 +59,19 @@ def make_layout():
             block(x - 1300, y + side, x + 1300, y + side),
         ]
 
+    loads = [
+        {"name": "empty", "front": 500, "back": 500, "left": 400, "right": 400},
+        {"name": "pallet", "front": 1200, "back": 500, "left": 600, "right": 550},
+        {"name": "pipes", "front": 1500, "back": 900, "left": 650, "right": 500},
+    ]
+    twins = [{**load, "name": load["name"] + " on wheels", "slides": False} for load in loads]
+
     return {
         "floor": block(0, 0, (SIDE + 1) * PITCH, (SIDE + 1) * PITCH),
         "obstacles": racks,
         "start": {"x": 2500, "y": 2500, "heading": "east"},
         "stations": stations,
-        "loads": [
-            {"name": "empty", "front": 500, "back": 500, "left": 400, "right": 400},
-            {"name": "pallet", "front": 1200, "back": 500, "left": 600, "right": 550},
-            {"name": "pipes", "front": 1500, "back": 900, "left": 650, "right": 500},
-        ],
+        "loads": loads + twins,
         "proposals": proposals,
     }
 
@@ -83,10 +86,19 @@ def meets(a, b):
     return a[0] <= b[2] and b[0] <= a[2] and a[1] <= b[3] and b[1] <= a[3]
 
 
+def gaps(first, last, covers):
+    for low, high in sorted(covers) + [(last + 1, last + 1)]:
+        if first <= min(low - 1, last):
+            yield first, min(low - 1, last)
+        first = max(first, high + 1)
+
+
 class Robot:
     """One load on the floor, with some proposed obstacles in place."""
 
     def __init__(self, layout, load, proposed):
+        self.slides = load.get("slides", True)
+        self.flooded, self.turned = defaultdict(list), defaultdict(list)
         self.start = pose_at(layout["start"])
         self.floor = tuple(layout["floor"][side] for side in SIDES)
         self.racks = defaultdict(list)
@@ -185,6 +197,8 @@ class Robot:
         """Every move can be undone, so this floods from the station, whose pocket is small."""
         if not self.fits(*self.start):
             return True
+        if not self.slides:
+            return self.is_shut_off_without_sliding(station)
         pending, seen = deque([pose_at(station)]), set()
         while pending:
             x, y, heading = pending.popleft()
@@ -198,6 +212,70 @@ class Robot:
             pending.extend(self.neighbors(patch, heading))
             pending.extend((*spot, other) for spot in self.turning_spots(patch) for other in HEADINGS)
         return True
+
+    def lane_at(self, x, y, heading):
+        """All that the robot can drive along from a pose where it fits, as a thin rectangle."""
+        axis, lane = HEADINGS.index(heading) % 2, [x, y, x, y]
+        for end, sign in [(axis, -1), (axis + 2, 1)]:
+            stops = []
+            while not stops:
+                ahead = list(lane)
+                ahead[axis] = ahead[axis + 2] = lane[end]
+                ahead[end] = lane[end] = lane[end] + sign * PITCH
+                stops = [area[(end + 2) % 4] for area in self.forbidden(heading, ahead) if meets(ahead, area)]
+            lane[end] = (min if sign > 0 else max)(stops) - sign
+        return tuple(lane)
+
+    def is_shut_off_without_sliding(self, station):
+        """Floods from the station a lane at a time, and turns at every millimeter that allows it.
+
+        Lanes that an earlier flood went through didn't lead to the start, so they're skipped.
+        """
+        pending = deque([[pose_at(station)]] if self.fits(*pose_at(station)) else [])
+        while pending:
+            for x, y, heading in pending.popleft():
+                known = self.flooded[heading, y if heading in ("east", "west") else x]
+                if any(west <= x <= east and south <= y <= north for west, south, east, north in known):
+                    continue
+                lane = self.lane_at(x, y, heading)
+                if heading == self.start[2] and meets(lane, self.start[:2] * 2):
+                    self.flooded.clear()
+                    self.turned.clear()
+                    return False
+                known.append(lane)
+                pending.append(self.turns_from(lane, heading))
+        return True
+
+    def turns_from(self, lane, heading):
+        """A pose in each lane that's one turn from this one, leaving out some that are known."""
+        quarters = HEADINGS.index(heading)
+        axis = quarters % 2
+        across, blocked = lane[1 - axis], []
+        for rack in self.near(*lane):
+            spare = self.squared - max(rack[1 - axis] - across, across - rack[3 - axis], 0) ** 2
+            if spare >= 0:
+                blocked.append((rack[axis] - math.isqrt(spare), rack[axis + 2] + math.isqrt(spare)))
+
+        for first, last in gaps(lane[axis], lane[axis + 2], blocked):
+            turns = [(first, quarters - 2)]
+
+            # A turn that's a millimeter to the side of an earlier one leads into the same lanes.
+            earlier = [run for side in (-1, 0, 1) for run in self.turned[axis, across + side]]
+            for low, high in gaps(first, last, earlier):
+                turns += [(place, quarters - by) for place in range(low, high + 1) for by in (1, 3)]
+            self.turned[axis, across].append((first, last))
+            for place, other in turns:
+                yield (place, across, HEADINGS[other]) if axis == 0 else (across, place, HEADINGS[other])
+
+    def check_driven(self, route):
+        """The rules for a route without sliding, to a station that asks for a heading."""
+        steps = list(zip(route, route[1:]))
+        kinds = [before[2] == after[2] for before, after in steps]
+        assert all(a != b for a, b in zip(kinds, kinds[1:])), route
+        for (x, y, heading), (to_x, to_y, _) in steps[1:-1]:
+            quarters = HEADINGS.index(heading)
+            if [to_x - x, to_y - y, x - to_x, y - to_y][quarters] < 0:
+                assert not self.can_move(HEADINGS[quarters - 2], x, y, to_x, to_y), route
 
 
 def pose_at(place):
@@ -224,15 +302,18 @@ def read_route(lines, indent, robot, station):
             heading = turn[1]
         else:
             move, length, to = re.fullmatch(indent + r"(\w+ \w+) (\d+) mm to (.*)", line).groups()
+            assert robot.slides or move.startswith("drive"), line
             dx, dy = [(1, 0), (0, 1), (-1, 0), (0, -1)][(HEADINGS.index(heading) + MOVES.index(move)) % 4]
             x, y = x + dx * int(length), y + dy * int(length)
             assert to == f"({x}, {y})"
         route.append((x, y, heading))
     assert route[-1] == pose_at(station) and robot.can_drive(route), (station, route)
+    if not robot.slides:
+        robot.check_driven(route)
     return route
 
 
-def check_load(lines, layout, load):
+def check_load(lines, layout, load, by_sliding):
     """Returns each reachable station, with its route."""
     robot, title, reached = Robot(layout, load, []), lines.popleft(), []
     for station in layout["stations"]:
@@ -243,13 +324,16 @@ def check_load(lines, layout, load):
             continue
         if not robot.fits(*robot.start):
             reason = "doesn't fit at the start"
+        elif station in by_sliding:
+            reason = "could get there only by sliding"
         elif robot.fits(*pose_at(station)):
             reason = "fits there but has no route"
         else:
             reason = "doesn't fit there"
         expect_line(lines, f"  {station['name']}: unreachable, the load {reason}")
         assert robot.is_shut_off(station), station
-    assert title == f"Load {load['name']}: reaches {len(reached)} of {counted(len(layout['stations']))}"
+    manner = "" if robot.slides else " without sliding"
+    assert title == f"Load {load['name']}: reaches {len(reached)} of {counted(len(layout['stations']))}{manner}"
     return reached
 
 
@@ -270,8 +354,10 @@ def check_impacts(lines, layout, load, reached, proposed):
 
 def check_report(layout, report):
     lines, reached = deque(report.split("\n")), []
-    for load in layout["loads"]:
-        reached.append(check_load(lines, layout, load))
+    for number, load in enumerate(layout["loads"]):
+        # A load that can't slide comes three after its twin that can.
+        by_sliding = [station for station, _ in reached[number - 3]] if number >= 3 else []
+        reached.append(check_load(lines, layout, load, by_sliding))
         expect_line(lines, "")
 
     changes = [(f"Proposal {proposal['name']}:", proposal["obstacles"]) for proposal in layout["proposals"]]
@@ -289,10 +375,12 @@ with open("large.json", "w") as file:
     json.dump(layout, file)
 report = subprocess.run([os.environ["PROGRAM"], "large.json"], check=True, stdout=subprocess.PIPE, text=True).stdout
 assert "Load empty: reaches 200 of 200 stations" in report
-for words in ["s0: cut off", "s1: cut off", "by another route", "no room to turn", "doesn't fit there", "has no route"]:
+for words in ["s0: cut off", "s1: cut off", "by another route", "no room to turn", "doesn't fit there", "has no route",
+              "only by sliding"]:
     assert words in report, words
 check_report(layout, report)
 
 # A flood that found nothing would agree with any "unreachable", so try it where a route needs a turn.
 near_start = {"x": PITCH, "y": 2500, "heading": "north"}
 assert not Robot(layout, layout["loads"][2], []).is_shut_off(near_start)
+assert not Robot(layout, layout["loads"][-1], []).is_shut_off(near_start)
