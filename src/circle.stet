@@ -56,6 +56,39 @@ pub fn Circle.meets(self, center: Point, obstacle: Rect) -> Bool {
 // Whether the circle touches the obstacle from all of `centers`, as it does if it touches from
 // their corners.
 pub fn Circle.meets_from_all(self, centers: Rect, obstacle: Rect) -> Bool {
+  proved require centers.is_in_range(), obstacle.is_in_range()
+  claim never panics
+  claim if result {
+    every center: Point {
+      if centers.has(center) { @touches(center, obstacle) }
+    }
+  } by {
+    corner = Point {
+      x: if obstacle.west - centers.west > centers.east - obstacle.east {
+        centers.west
+      } else {
+        centers.east
+      },
+      y: if obstacle.south - centers.south > centers.north - obstacle.north {
+        centers.south
+      } else {
+        centers.north
+      },
+    }
+
+    prove @touches(corner, obstacle)
+    prove every center: Point {
+      if centers.has(center) { @touches(center, obstacle) }
+    } by {
+      shorter_sides(
+        offset(center.x, obstacle.west, obstacle.east),
+        offset(center.y, obstacle.south, obstacle.north),
+        offset(corner.x, obstacle.west, obstacle.east),
+        offset(corner.y, obstacle.south, obstacle.north),
+      )
+    }
+  }
+
   [centers.west, centers.east].all(x => {
     [centers.south, centers.north].all(y => @meets(Point { x, y }, obstacle))
   })
@@ -156,7 +189,7 @@ pub proof fn no_angle_touches(
   shorter_sides(dx * scale, dy * scale, point.x - pivot.x * scale, point.y - pivot.y * scale)
 }
 
-proof fn shorter_sides(dx: Int, dy: Int, longer_dx: Int, longer_dy: Int) {
+pub proof fn shorter_sides(dx: Int, dy: Int, longer_dx: Int, longer_dy: Int) {
   require max(dx, -dx) <= max(longer_dx, -longer_dx), max(dy, -dy) <= max(longer_dy, -longer_dy)
   claim length_squared(dx, dy) <= length_squared(longer_dx, longer_dy)
 }

@@ -46,11 +46,11 @@ fn facing(room: Room, footprint: Footprint, heading: Heading) -> List<FreeArea> 
   uncovered(room.floor, forbidden).map(rect => FreeArea { rect, heading })
 }
 
-spec fn is_in_any(at: Point, rects: [Rect]) -> Bool {
+pub spec fn is_in_any(at: Point, rects: [Rect]) -> Bool {
   any rect in rects { rect.has(at) }
 }
 
-spec fn is_apart(rect: Rect, holes: [Rect]) -> Bool {
+pub spec fn is_apart(rect: Rect, holes: [Rect]) -> Bool {
   every hole in holes { not hole.meets(rect) }
 }
 

@@ -67,14 +67,8 @@ fn Search.explore(room: Room, footprint: Footprint, motion: Motion, start: Pose)
 
 spec fn Search.is_for(self, room: Room, footprint: Footprint, motion: Motion, start: Pose) -> Bool {
   match self {
-    :sliding(reach) => motion is :sliding
-      and identical(reach.room, room)
-      and reach.footprint == footprint
-      and reach.start == start
-    :driving_only(driving) => motion is :driving_only
-      and identical(driving.room, room)
-      and driving.footprint == footprint
-      and driving.start == start
+    :sliding(reach) => motion is :sliding and reach.is_for(room, footprint, start)
+    :driving_only(driving) => motion is :driving_only and driving.is_for(room, footprint, start)
   }
 }
 
@@ -168,6 +162,17 @@ pub proof fn adding_obstacles_never_helps(
         start,
         goal,
       )
+    }
+  }
+}
+
+// If the program finds a route without sliding, it also finds one when the load may slide.
+pub proof fn sliding_never_hurts(room: Room, footprint: Footprint, start: Pose, goals: [Goal]) {
+  claim if Plan.new(room, footprint, :driving_only, start, goals) returns driven {
+    if Plan.new(room, footprint, :sliding, start, goals) returns slid {
+      every i in 0..goals.size {
+        if driven.trips[i].route is not none { slid.trips[i].route is not none }
+      }
     }
   }
 }

@@ -59,6 +59,10 @@ pub type Reach {
   claim is_complete(@room, @footprint, @start, @areas, @visits)
   claim are_free(@room, @footprint, @areas), lead_back(@room, @footprint, @start, @areas, @visits)
 
+pub spec fn Reach.is_for(self, room: Room, footprint: Footprint, start: Pose) -> Bool {
+  identical(@room, room) and @footprint == footprint and @start == start
+}
+
 pub fn Reach.explore(take room: Room, footprint: Footprint, start: Pose) -> Reach {
   claim never panics except ["deep recursion", cost_after]
   claim identical(result.room, old room), result.footprint == footprint, result.start == start
@@ -209,7 +213,10 @@ pub fn Reach.route_to(self, goal: Goal) -> List<Pose>? {
 
 // Whether there's a route to the goal, which is much quicker to tell than the route is to make.
 pub fn Reach.gets_to(self, goal: Goal) -> Bool {
-  claim result == is_reachable(@room, @footprint, :sliding, @start, goal)
+  claim if is_reachable(@room, @footprint, :sliding, @start, goal) { result }
+
+  // A route is a list, so one is only known to exist if there's memory enough to make it.
+  claim if @route_to(goal) returns route { result == (route is not none) }
 
   @cheapest_area_at(goal) is not none
 }

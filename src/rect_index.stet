@@ -31,6 +31,9 @@ pub fn RectIndex.new(take rects: List<Rect>) -> RectIndex {
 
 // Replaces one rectangle, and fits the hulls above it to what they now hold.
 pub fn RectIndex.replace(edit self, at: Size, rect: Rect) {
+  proved require at < @rects.size
+  claim @rects == (old @rects).with_item_at(at, rect)
+
   @rects[at] = rect
   if edit @hulls is some(hulls) {
     group = at / group_size

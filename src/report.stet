@@ -88,8 +88,7 @@ fn load_section(layout: Layout, load: Load, plan: Plan) -> Text {
       proof route_is_in_range(plan.room, plan.footprint, route)
       text.add(directions(route, "    "))
     } else {
-      could_slide = by_sliding is some(reach) and reach.gets_to(trip.goal)
-      text.add("  {name}: unreachable, {why_unreachable(plan, trip.goal, could_slide).words}\n")
+      text.add("  {name}: unreachable, {why_unreachable(plan, trip.goal, by_sliding).words}\n")
     }
   }
 
@@ -131,8 +130,15 @@ table Reason      | words: Str {
   only_by_sliding | "the load could get there only by sliding"
 }
 
-fn why_unreachable(plan: Plan, goal: Goal, could_slide: Bool) -> Reason {
-  proved require could_slide == is_reachable(plan.room, plan.footprint, :sliding, plan.start, goal)
+fn why_unreachable(plan: Plan, goal: Goal, by_sliding: Reach?) -> Reason {
+  proved require not is_reachable(plan.room, plan.footprint, plan.motion, plan.start, goal)
+  proved require match by_sliding {
+    some(reach) =>
+      plan.motion is :driving_only and reach.is_for(plan.room, plan.footprint, plan.start)
+    none => plan.motion is :sliding
+  }
+
+  spec can_slide = is_reachable(plan.room, plan.footprint, :sliding, plan.start, goal)
   spec can_start = plan.room.may_stand(plan.footprint, plan.start)
   spec can_end = any heading: Heading {
     goal.accepts(heading) and plan.room.may_stand(plan.footprint, Pose { at: goal.at, heading })
@@ -141,8 +147,8 @@ fn why_unreachable(plan: Plan, goal: Goal, could_slide: Bool) -> Reason {
   claim match result {
     :blocked_start => not can_start
     :blocked_station => can_start and not can_end
-    :no_route => can_start and can_end and not could_slide
-    :only_by_sliding => could_slide
+    :no_route => can_start and can_end and not can_slide
+    :only_by_sliding => by_sliding is some(reach) and reach.gets_to(goal)
   }
 
   fits_there = Heading.all.any(heading => {
@@ -153,7 +159,7 @@ fn why_unreachable(plan: Plan, goal: Goal, could_slide: Bool) -> Reason {
     :blocked_start
   } else if not fits_there {
     :blocked_station
-  } else if could_slide {
+  } else if by_sliding is some(reach) and reach.gets_to(goal) {
     :only_by_sliding
   } else {
     :no_route

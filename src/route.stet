@@ -102,6 +102,9 @@ pub fn can_follow(room: Room, footprint: Footprint, start: Pose, poses: [Pose]) 
 
 // Whether any step goes sideways.
 pub fn has_slide(poses: [Pose]) -> Bool {
+  claim never panics
+  claim if never_slides(poses) { not result }
+
   for i in 1..poses.size {
     (from, to) = (poses[i - 1], poses[i])
     if from.at != to.at and direction(from, to.at) is :left | :right { return true }
