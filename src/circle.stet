@@ -189,7 +189,7 @@ pub proof fn no_angle_touches(
   shorter_sides(dx * scale, dy * scale, point.x - pivot.x * scale, point.y - pivot.y * scale)
 }
 
-pub proof fn shorter_sides(dx: Int, dy: Int, longer_dx: Int, longer_dy: Int) {
+proof fn shorter_sides(dx: Int, dy: Int, longer_dx: Int, longer_dy: Int) {
   require max(dx, -dx) <= max(longer_dx, -longer_dx), max(dy, -dy) <= max(longer_dy, -longer_dy)
   claim length_squared(dx, dy) <= length_squared(longer_dx, longer_dy)
 }

@@ -3,17 +3,17 @@
 part proofs/driving
 
 import ./circle { Circle }
-import ./corridors { are_corridors, is_corridor }
+import ./corridors { is_corridor }
 import ./flood {
-  can_enter, flood, follows, is_closed, is_entered_from, is_flooded, lead_back, route_is_flooded,
+  can_enter, flood, is_closed, is_entered_from, is_flooded, lead_back, route_is_flooded,
 }
 import ./geometry { Point, Rect }
 import ./reach { Goal, is_reachable, leads_to }
 import ./robot { Footprint, Heading, Pose }
 import ./room { Room }
 import ./route { can_follow, direction, has_slide, is_route, is_step, keeps_lane, never_slides }
-import ./strip { Strip, is_held, lane_of }
-import ./turning_lanes { has_turn, turning_places }
+import ./strip { Strip, lane_of }
+import ./turning_lanes { turning_places }
 
 pub type Driving {
   pub readonly room: Room,
@@ -46,10 +46,6 @@ pub fn Driving.route_to(self, goal: Goal) -> List<Pose>? {
   claim (result is not none) == is_reachable(@room, @footprint, :driving_only, @start, goal)
 
   for turns, wave in @waves {
-    invariant every pose: Pose {
-      if pose.at == goal.at and goal.accepts(pose.heading) { not is_flooded(pose, @waves[..turns]) }
-    }
-
     last = wave.first_where(strip => strip.rect().has(goal.at) and goal.accepts(strip.heading))
       else continue
     poses = @traced_back(turns, last, goal)

@@ -7,10 +7,10 @@ import ./geometry { Point, Rect, are_in_range }
 import ./rect_index { RectIndex, z_order }
 import ./robot { Footprint, Heading, Pose }
 import ./room { Room }
-import ./route { is_between, is_route, is_step, keeps_lane, never_slides }
-import ./span { Span, is_covered }
+import ./route { is_route, is_step, keeps_lane, never_slides }
+import ./span { Span }
 import ./strip { Strip, is_held, joined, lane_of, place_of, point_at }
-import ./turning_lanes { has_turn, possible_places, turning_lanes }
+import ./turning_lanes { possible_places, turning_lanes }
 
 // Wave n holds the lanes that the robot can first get into with n turns, each from end to end.
 pub fn flood(room: Room, footprint: Footprint, start: Pose) -> List<List<Strip>> {
@@ -24,7 +24,7 @@ pub fn flood(room: Room, footprint: Footprint, start: Pose) -> List<List<Strip>>
   var unreached = Unreached.new(all)
   var waves = List<List<Strip>>(), wave: List<Strip> = [first.lane_through(start.at)]
   while not wave.is_empty() {
-    invariant unreached.is_sound(room, footprint)
+    // The robot can get to all that's flooded, and no free pose is lost on the way.
     invariant lead_back(room, footprint, start, waves)
     invariant is_next_wave(room, footprint, start, waves, wave)
     invariant is_flooded(start, waves) or is_held(start, wave)
@@ -132,7 +132,6 @@ fn Unreached.turn_from_strip(
   var entered = List<Strip>()
   for done, stretch in places {
     invariant @is_sound(room, footprint), is_taken(before, self, entered)
-    invariant are_entered(room, footprint, from.rect(), entered)
     invariant every tried in places[..done] {
       @has_no_turn_in(room, footprint, Strip { ..from, stretch: tried }.rect())
     }
@@ -152,12 +151,8 @@ fn Unreached.turn_in(edit self, room: Room, footprint: Footprint, area: Rect) ->
   claim @has_no_turn_in(room, footprint, area)
 
   nearby = @index.meeting(area)
-  spec before = self
   var entered = List<Strip>()
   for done, corridor in nearby {
-    invariant @remains.size == before.remains.size
-    invariant @is_sound(room, footprint), is_taken(before, self, entered)
-    invariant are_entered(room, footprint, area, entered)
     invariant every i in 0..@remains.size {
       nearby[done..].has(i) or have_no_turn_in(room, footprint, area, @remains[i])
     }

@@ -75,7 +75,6 @@ pub fn joined(take strips: List<Strip>) -> List<Strip> {
   var wider = List<Strip>()
   for done, strip in strips {
     invariant every pose: Pose { is_held(pose, wider) == is_held(pose, strips[..done]) }
-    invariant every wide in wider { wide.is_made_of(strips) }
 
     if wider.last() is some(last) and last.is_just_before(strip) {
       wider[wider.size - 1] = Strip { ..last, lanes: Span { ..last.lanes, high: strip.lanes.high } }

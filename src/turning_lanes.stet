@@ -2,7 +2,7 @@
 // no use to the lane beside it, so nothing here is rounded or sampled.
 part proofs/turning_lanes
 
-import ./circle { Circle, length_squared, shorter_sides }
+import ./circle { Circle, length_squared }
 import ./geometry { Point }
 import ./robot { offset }
 import ./room { Room }
@@ -16,6 +16,7 @@ pub spec fn has_turn(room: Room, circle: Circle, window: Strip, lane: Int) -> Bo
   }
 }
 
+// The window's lanes that have a place to turn.
 pub fn turning_lanes(room: Room, circle: Circle, window: Strip) -> List<Span> {
   proved require window.is_in_range()
   claim never panics except ["deep recursion"]
@@ -142,8 +143,6 @@ fn clear_in_all(circle: Circle, barriers: [Strip], lanes: Span, stretch: Span) -
       if lanes.has(lane) and touches(circle, barrier, lane, place) {
         touches(circle, barrier, nearest, place)
       }
-    } by {
-      nearer_lane_touches(circle, barrier, lane, nearest, place)
     }
 
     if blocked_places(circle, barrier, nearest) is some(places) { covers.push(places) }

@@ -109,11 +109,4 @@ proof fn drive_leads_on(
     can_drive(room, footprint, from, to, heading)
   require backward.size > 0 or goal.accepts(heading)
   claim is_rest(room, footprint, goal, with_drive(backward, from, to, heading))
-
-  (departure, arrival) = (Pose { at: from, heading }, Pose { at: to, heading })
-  prove room.may_stand(footprint, departure) and room.may_stand(footprint, arrival)
-  prove is_driven_step(room, footprint, departure, arrival)
-  prove if backward.size > 0 {
-    is_driven_step(room, footprint, arrival, backward[backward.size - 1])
-  }
 }

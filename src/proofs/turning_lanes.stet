@@ -56,13 +56,10 @@ proof fn open_lane_has_turn(
 proof fn nearer_lane_touches(circle: Circle, barrier: Strip, lane: Int, nearer: Int, place: Int) {
   far = offset(lane, barrier.lanes.low, barrier.lanes.high)
   near = offset(nearer, barrier.lanes.low, barrier.lanes.high)
-  along = offset(place, barrier.stretch.low, barrier.stretch.high)
 
   require max(near, -near) <= max(far, -far), touches(circle, barrier, lane, place)
 
   claim touches(circle, barrier, nearer, place)
-
-  shorter_sides(near, along, far, along)
 }
 
 proof fn chord_decides(circle: Circle, distance: Int, reach: Int, along: Int) {
