@@ -31,34 +31,64 @@ millimeters, up to a billion either side of 0. x grows to the east, and y to the
 | `obstacles` | Optional. A list of such rectangles. Each may have a `name`, for your own use. |
 | `start` | The `x` and `y` of the robot's pivot, and its `heading`: `east`, `north`, `west` or `south`. |
 | `stations` | A list of `name`, `x` and `y`, where the pivot has to get to. With a `heading`, the robot has to face that way there. |
-| `loads` | A list of `name`, `front`, `back`, `left` and `right`: how far the robot and that load together reach from the pivot. |
+| `loads` | A list of `name`, `front`, `back`, `left` and `right`: how far the robot and that load together reach from the pivot. With `"slides": false`, it can't move sideways. |
 | `proposals` | Optional. A list of `name` and `obstacles`. Each is tried alone, and then all are tried together. |
 
 ## How the robot moves
-It faces one of the four headings, and moves forward, backward or **sideways** by whole millimeters.
-It turns on the spot, and only where the circle about its pivot that encloses the whole footprint is
-clear. Touching counts as a collision, so a gap has to be 2 mm wider than the load. A route may pass
-1 mm from an obstacle, so **add your safety margin to each load**. Most routes are close to the
-shortest, but one may go the long way around a rack, and be half as long again.
+It faces one of the four headings, and moves forward, backward or, unless its load says otherwise,
+**sideways** by whole millimeters. It turns on the spot, and only where the circle about its pivot
+that encloses the whole footprint is clear. Touching counts as a collision, so a gap has to be 2 mm
+wider than the load. A route may pass 1 mm from an obstacle, so **add your safety margin to each
+load**. Most routes that may slide are close to the shortest, but one may go the long way around a
+rack, and be half as long again.
 
-On one core, a warehouse of 10,000 racks takes 1 to 2 seconds for each load, and as long again for
-each proposal that blocks one of that load's routes. Each printed route adds about a millisecond.
+On one core, a warehouse of 10,000 racks takes 1 to 3 seconds for each load, whether or not it
+slides and however wide the floor is, and as long again for each proposal that blocks one of that
+load's routes. Each printed route adds about a millisecond. A load that's many racks long takes
+longer.
+
+### A robot that can't slide
+Give its load `"slides": false`. One layout may mix both kinds, as
+[test/cases/both-kinds.json](test/cases/both-kinds.json) does:
+
+    {"name": "pipes", "front": 1500, "back": 1000, "left": 400, "right": 400, "slides": false}
+
+Its report includes:
+
+    Load pipes: reaches 1 of 5 stations without sliding
+      end: reachable, with no room to turn there
+        start at (2000, 750) facing east
+        drive forward 15000 mm to (17000, 750)
+      off line: unreachable, the load could get there only by sliding
+
+Such a load only drives forward and backward, and turns. It shifts over by turning, driving a little
+and turning back, so a route may depend on a single point where the circle is clear. A proposal cuts
+a station off if it leaves no route without sliding.
+
+Its routes have the fewest turns possible, even where more turns would save a long drive. After a
+turn it drives forward, unless the load wouldn't fit that way round, or that's the last step and the
+station asks for the other heading.
 
 ## What's proved
-These hold for every layout that the program accepts. They're about the routes and results as the
-program holds them, before they're put into words.
+These hold for every layout that the program accepts, and for both kinds of load. For one that can't
+slide, a route means one without sliding. They're about the routes and results as the program holds
+them, before they're put into words.
 - Every route, detours included, goes from the start to its station, keeps the whole footprint off
   the obstacles and inside the walls at each millimeter, and turns only where the circle is clear.
   Each route is also checked again as the program runs, and that check is proved to pass.
+- A route for a load that can't slide never moves sideways, and such a load never reaches a station
+  that it couldn't reach by sliding.
 - The test for a turn compares squared distances exactly. Where it passes, every point of each
   obstacle and wall is farther from the pivot than every part of the footprint.
 - A station is found unreachable only if no legal route leads there, and the reason that's picked
-  is true: the load doesn't fit at the start, doesn't fit at the station, or fits at both.
+  is true: the load doesn't fit at the start, doesn't fit at the station, or fits at both and
+  has no route even by sliding. "Only by sliding" is picked only where the program would find a
+  route for the same footprint if it could slide.
 - Adding obstacles never makes another station reachable.
 - New obstacles are found to cut off exactly the stations that have a route without them, and none
   with them. Any other station gets a new route if, and only if, they block the one that it had.
-- Each load's results are worked out for that load, with the layout's floor, start and stations, and
-  with all of its obstacles and no others.
+- Each load's results are worked out for that load, with its way of moving, with the layout's
+  floor, start and stations, and with all of its obstacles and no others.
 - A move's direction, such as forward or left, is right for the way that the robot faces.
 - Once a layout is read, the program comes to an end with a report, and doesn't crash on the way.
   That leaves out running out of memory or stack, and a search whose cost overflows, which takes a
@@ -71,12 +101,15 @@ The proofs take Stet's own libraries, such as its sorting, to work as they say.
 - Putting the results into words: the names, counts, order and numbers in the report, its "room to
   turn there", and which obstacles are tried under each proposal's title.
 - Whether a heading is the one that a station asks for. The proofs use the program's own test of it.
-- That routes are short, and have no needless steps. Only a few examples test that.
+- That routes are short, and that those which may slide have no needless steps. Only a few examples
+  test that.
+- That a route without sliding has the fewest turns, never has two drives or two turns in a row, and
+  backs after a turn only where it should. These are compared with a model, on small floors.
 - That long walls and racks, even rooms inside rooms, don't cut the floor into too many pieces to
-  search quickly.
+  search quickly, and that skewed rows and wide floors aren't slow for a load that can't slide.
 
 Two tests check every line of a report, and drive each route as it's worded:
-- src/main.tests runs the command on 200 small layouts that are drawn at random, and compares it
-  with a model that tries every millimeter.
-- test/large.py runs it on 10,000 racks, and floods the floor from each station that's called
-  unreachable or cut off.
+- src/main.tests runs the command on 200 small layouts that are drawn at random, and on 400 with
+  both kinds of load, and compares it with a model that tries every millimeter.
+- test/large.py runs it on 10,000 racks with both kinds of load, and floods the floor from each
+  station that's called unreachable or cut off.
