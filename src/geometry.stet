@@ -8,7 +8,7 @@ pub data Rect { west: Int, south: Int, east: Int, north: Int } where west <= eas
 // A thousand kilometers. Within this, a squared distance always fits in an Int.
 pub const max_millimeters = 1_000_000_000
 
-pub spec fn Point.is_in_range(self) -> Bool {
+pub fn Point.is_in_range(self) -> Bool {
   -max_millimeters <= @x <= max_millimeters and -max_millimeters <= @y <= max_millimeters
 }
 

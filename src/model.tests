@@ -91,6 +91,11 @@ fn driven(from: Pose, length: Int) -> Pose {
   Pose { ..from, at: Point { x: from.at.x + shift.x, y: from.at.y + shift.y } }
 }
 
+// Where a robot may stop for a station, from the station itself backward.
+pub fn stops_for(station: Pose, stop_short: Int) -> List<Pose> {
+  List.filled_by(stop_short + 1, short => driven(station, -short))
+}
+
 // Drives the route, and says whether the robot is clear at every millimeter and in every turn.
 pub fn Model.is_clear(self, route: [Pose]) -> Bool {
   var pose = route[0]

@@ -6,20 +6,44 @@ import ./free_areas { FreeArea, free_areas }
 import ./frontier { Depth, Frontier, Visit }
 import ./geometry { Point, Rect }
 import ./rect_index { RectIndex, z_order }
-import ./robot { Footprint, Heading, Motion, Pose }
+import ./robot { Extent, Footprint, Heading, Motion, Pose, as_seen }
 import ./room { Room }
 import ./route {
   are_waypoints, can_follow, is_between, is_hop, is_route, is_step, never_slides, straightened,
 }
 import ./turning { turning_spot }
 
-// Where the robot has to get to. With no heading, any will do.
-pub data Goal { at: Point, heading: Heading? }
+// Where the robot has to get to. With no heading, any will do. With one, the robot may stop up to
+// `stop_short` before it.
+pub data Goal { at: Point, heading: Heading?, stop_short: Extent = 0 }
+  where at.is_in_range() and (stop_short == 0 or heading is not none)
 
 pub fn Goal.accepts(self, heading: Heading) -> Bool { @heading is none or @heading == heading }
 
+// Whether the robot may stop like this: the goal is straight ahead of it, and near enough.
+pub spec fn Goal.allows(self, stop: Pose) -> Bool {
+  (ahead, leftward) = as_seen(stop.heading, @at.x - stop.at.x, @at.y - stop.at.y)
+  @accepts(stop.heading) and leftward == 0 and 0 <= ahead <= @stop_short
+}
+
+// The line of points where the robot may stop.
+pub fn Goal.stops(self) -> Rect {
+  claim every stop: Pose {
+    @allows(stop) == (@accepts(stop.heading) and result.has(stop.at))
+  }
+
+  here = Rect.spanning(@at, @at)
+  match @heading {
+    none => here
+    some(:east) => Rect { ..here, west: @at.x - @stop_short }
+    some(:north) => Rect { ..here, south: @at.y - @stop_short }
+    some(:west) => Rect { ..here, east: @at.x + @stop_short }
+    some(:south) => Rect { ..here, north: @at.y + @stop_short }
+  }
+}
+
 pub spec fn Goal.is_end_of(self, poses: [Pose]) -> Bool {
-  poses.last() is some(end) and end.at == @at and @accepts(end.heading)
+  poses.last() is some(end) and @allows(end)
 }
 
 // Whether these poses are a legal route from the start to the goal.
@@ -192,18 +216,19 @@ fn cost_after(visit: Visit, footprint: Footprint, to: Pose) -> Int {
   visit.cost + visit.entry.at.distance_to(to.at) + turn_cost
 }
 
-// A route from the start to the goal, or none if there isn't any.
+// A route from the start to the goal's nearest stop that has one, or none if there isn't any.
 pub fn Reach.route_to(self, goal: Goal) -> List<Pose>? {
   claim never panics except ["deep recursion", cost_after]
   claim if result is some(poses) { leads_to(@room, @footprint, :sliding, @start, goal, poses) }
   claim (result is not none) == is_reachable(@room, @footprint, :sliding, @start, goal)
 
-  last = try @cheapest_area_at(goal)
-  poses = straightened(@room, @footprint, @waypoints(last, goal.at))
+  last = try @best_area_for(goal)
+  stop = @areas[last].rect.nearest_to(goal.at)
+  poses = straightened(@room, @footprint, @waypoints(last, stop))
 
   // So the check below always passes. It's cheap, and stays as a last defense for the robot.
   prove leads_to(@room, @footprint, :sliding, @start, goal, poses)
-  is_at_goal = poses.last() is some(end) and end.at == goal.at and goal.accepts(end.heading)
+  is_at_goal = poses.last() is some(end) and goal.stops().has(end.at) and goal.accepts(end.heading)
   if not (is_at_goal and can_follow(@room, @footprint, @start, poses)) {
     panic("a planned route is clear, and ends at its goal")
   }
@@ -218,7 +243,7 @@ pub fn Reach.gets_to(self, goal: Goal) -> Bool {
   // A route is a list, so one is only known to exist if there's memory enough to make it.
   claim if @route_to(goal) returns route { result == (route is not none) }
 
-  @cheapest_area_at(goal) is not none
+  @best_area_for(goal) is not none
 }
 
 fn Reach.visit(self, area: Size) -> Visit {
@@ -227,23 +252,27 @@ fn Reach.visit(self, area: Size) -> Visit {
   @visits[area] else panic("the area was visited")
 }
 
-fn Reach.cheapest_area_at(self, goal: Goal) -> Size? {
+// The visited area with the stop that's nearest to the goal, and the cheapest if there are several.
+fn Reach.best_area_for(self, goal: Goal) -> Size? {
   claim if result is some(area) {
     area < @areas.size
       and @visits[area] is not none
-      and @areas[area].rect.has(goal.at)
+      and @areas[area].rect.meets(goal.stops())
       and goal.accepts(@areas[area].heading)
   }
 
   claim if result is none {
     every pose: Pose {
-      if pose.at == goal.at and goal.accepts(pose.heading) { not is_visited(@areas, @visits, pose) }
+      if goal.allows(pose) { not is_visited(@areas, @visits, pose) }
     }
   }
 
-  candidates = @index.meeting(Rect.spanning(goal.at, goal.at))
+  candidates = @index.meeting(goal.stops())
     .filter(area => @visits[area] is not none and goal.accepts(@areas[area].heading))
-  candidates.min_by(area => cost_after(@visit(area), @footprint, @areas[area].nearest_to(goal.at)))
+  candidates.min_by(area => {
+    stop = @areas[area].nearest_to(goal.at)
+    (stop.at.distance_to(goal.at), cost_after(@visit(area), @footprint, stop))
+  })
 }
 
 // The poses where the search entered each area on its way to `end`, which is in the area `last`.

@@ -1,6 +1,6 @@
 import random
 import ./geometry { max_millimeters }
-import ./model { Model }
+import ./model { Model, stops_for }
 import ./samples { SmallFootprint, SmallRect, points_of, pose, rect, scattered_scene, small_floor }
 
 // Compares every pose on the floor with the model, and drives each route.
@@ -36,6 +36,26 @@ test "reaches what the model reaches, among scattered posts" {
   var rng = random.new(each(0..150))
   scene = scattered_scene(edit rng)
   expect_same_as_model(scene.obstacles, scene.footprint, scene.start)
+}
+
+test "stops at the nearest allowed point that the model reaches" {
+  var rng = random.new(each(0..100))
+  scene = scattered_scene(edit rng)
+  model = Model.new(small_floor, scene.obstacles, scene.footprint)
+  reachable = model.reachable_from(scene.start)
+  reach = Reach.explore(Room.new(small_floor, scene.obstacles), scene.footprint, scene.start)
+  for at in points_of(small_floor.grown(1, 1)) {
+    (heading, stop_short) = (Heading.all[rng.below(4)], rng.below(30))
+    stop = stops_for(Pose { at, heading }, stop_short).first_where(end => reachable.has(end))
+    goal = Goal { at, heading, stop_short }
+    expect reach.gets_to(goal) == (stop is not none)
+    route = reach.route_to(goal)
+    expect (route is none) == (stop is none)
+    if route is some(poses) {
+      expect poses.first() == scene.start and poses.last() == stop
+      model.expect_clear(poses)
+    }
+  }
 }
 
 test "areas that only meet at a corner aren't linked" {
