@@ -36,7 +36,8 @@ pub fn Driving.explore(take room: Room, footprint: Footprint, start: Pose) -> Dr
   Driving { room, footprint, start, waves }
 }
 
-// A route from the start to the goal with the fewest turns, or none if there isn't any.
+// A route with the fewest turns to the goal's nearest stop that has one, or none if there isn't
+// any.
 pub fn Driving.route_to(self, goal: Goal) -> List<Pose>? {
   claim never panics except ["deep recursion"]
   claim if result is some(poses) {
@@ -45,36 +46,54 @@ pub fn Driving.route_to(self, goal: Goal) -> List<Pose>? {
 
   claim (result is not none) == is_reachable(@room, @footprint, :driving_only, @start, goal)
 
-  for turns, wave in @waves {
-    last = wave.first_where(strip => strip.rect().has(goal.at) and goal.accepts(strip.heading))
-      else continue
-    poses = @traced_back(turns, last, goal)
+  arrival = try @best_arrival(goal)
+  poses = @traced_back(arrival, goal)
 
-    // So the check below always passes. It's cheap, and stays as a last defense for the robot.
-    prove leads_to(@room, @footprint, :driving_only, @start, goal, poses)
-    is_at_goal = poses.last() is some(end) and end.at == goal.at and goal.accepts(end.heading)
-    if not (is_at_goal and can_follow(@room, @footprint, @start, poses)) or has_slide(poses) {
-      panic("a planned route is clear, doesn't slide, and ends at its goal")
-    }
-
-    return poses
+  // So the check below always passes. It's cheap, and stays as a last defense for the robot.
+  prove leads_to(@room, @footprint, :driving_only, @start, goal, poses)
+  is_at_goal = poses.last() is some(end) and goal.stops().has(end.at) and goal.accepts(end.heading)
+  if not (is_at_goal and can_follow(@room, @footprint, @start, poses)) or has_slide(poses) {
+    panic("a planned route is clear, doesn't slide, and ends at its goal")
   }
 
-  none
+  poses
+}
+
+// A stop, and the strip that it's in, which takes this many turns to get to.
+data Arrival { at: Point, strip: Strip, turns: Size }
+
+// The flooded stop that's nearest to the goal, in the first wave that has it.
+fn Driving.best_arrival(self, goal: Goal) -> Arrival? {
+  stops = goal.stops()
+  var best: Arrival? = none
+  for turns, wave in @waves {
+    for strip in wave {
+      if not (strip.rect().meets(stops) and goal.accepts(strip.heading)) { continue }
+
+      at = strip.rect().nearest_to(goal.at)
+      if best is some(known) and known.at.distance_to(goal.at) <= at.distance_to(goal.at) {
+        continue
+      }
+
+      best = Arrival { at, strip, turns }
+      if at == goal.at { return best }
+    }
+  }
+
+  best
 }
 
 // Since no route has fewer turns, this one never turns twice in a row, or to the heading it has.
-fn Driving.traced_back(self, turns: Size, last: Strip, goal: Goal) -> List<Pose> {
-  proved require turns < @waves.size, @waves[turns].has(last)
-  proved require last.rect().has(goal.at), goal.accepts(last.heading)
+fn Driving.traced_back(self, arrival: Arrival, goal: Goal) -> List<Pose> {
+  proved require arrival.is_for(@waves, goal)
   claim never panics except ["deep recursion"]
   claim leads_to(@room, @footprint, :driving_only, @start, goal, result)
 
-  var backward = List<Pose>(), at = goal.at, strip = last
-  for wave in reverse 0..turns {
+  var backward = List<Pose>(), at = arrival.at, strip = arrival.strip
+  for wave in reverse 0..arrival.turns {
     invariant @waves[wave].has(strip), strip.rect().has(at)
     invariant is_rest_from(@room, @footprint, at, goal, backward)
-    invariant if backward.is_empty() { strip == last }
+    invariant if backward.is_empty() { strip == arrival.strip }
 
     turn = @turn_into(strip.lane_through(at), at, @waves[wave])
     proof corridor_is_drivable(@room, @footprint, strip, turn.at, at)

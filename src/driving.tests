@@ -1,6 +1,6 @@
 import random
 import ./geometry { max_millimeters }
-import ./model { Model }
+import ./model { Model, stops_for }
 import ./samples { SmallFootprint, SmallRect, points_of, pose, rect, scattered_scene, small_floor }
 
 // Compares every goal on the floor with the model, and drives each route.
@@ -39,6 +39,27 @@ test "drives where the model drives, among scattered posts" {
   var rng = random.new(each(0..150))
   scene = scattered_scene(edit rng)
   expect_same_as_model(scene.obstacles, scene.footprint, scene.start)
+}
+
+test "stops at the nearest allowed point that the model drives to" {
+  var rng = random.new(each(0..100))
+  scene = scattered_scene(edit rng)
+  model = Model.new(small_floor, scene.obstacles, scene.footprint)
+  fewest = model.turns_from(scene.start)
+  driving = Driving.explore(Room.new(small_floor, scene.obstacles), scene.footprint, scene.start)
+  for at in points_of(small_floor.grown(1, 1)) {
+    (heading, stop_short) = (Heading.all[rng.below(4)], rng.below(30))
+    route = driving.route_to(Goal { at, heading, stop_short })
+    some(stop) = stops_for(Pose { at, heading }, stop_short)
+        .first_where(end => fewest.has(end)) else {
+      expect route is none
+      continue
+    }
+
+    poses = route else []
+    expect poses.first() == scene.start and poses.last() == stop
+    model.expect_driven(poses, heading, fewest.get(stop) else panic("it's reached"))
+  }
 }
 
 const pallet = Footprint { front: 800, back: 500, left: 600, right: 600 }

@@ -23,6 +23,13 @@ proof fn flood_is_complete(room: Room, footprint: Footprint, start: Pose, waves:
   }
 }
 
+spec fn Arrival.is_for(self, waves: [List<Strip>], goal: Goal) -> Bool {
+  @turns < waves.size
+    and waves[@turns].has(@strip)
+    and @strip.rect().has(@at)
+    and goal.allows(Pose { at: @at, heading: @strip.heading })
+}
+
 spec fn Turn.is_between(
   self,
   room: Room,
