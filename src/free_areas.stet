@@ -46,6 +46,21 @@ fn facing(room: Room, footprint: Footprint, heading: Heading) -> List<FreeArea> 
   uncovered(room.floor, forbidden).map(rect => FreeArea { rect, heading })
 }
 
+// Whether the robot may stand with its pivot at some point of `path`.
+pub fn fits_somewhere(room: Room, footprint: Footprint, heading: Heading, path: Rect) -> Bool {
+  claim never panics except ["deep recursion"]
+  claim result == any at: Point {
+    path.has(at) and room.may_stand(footprint, Pose { at, heading })
+  }
+
+  if not path.meets(room.floor) { return false }
+
+  on_floor = path.intersection(room.floor)
+  forbidden = room.barriers.meeting(footprint.swept_area(heading, on_floor))
+    .map(i => footprint.forbidden_area(heading, room.barriers.rects[i]))
+  not uncovered(on_floor, forbidden).is_empty()
+}
+
 pub spec fn is_in_any(at: Point, rects: [Rect]) -> Bool {
   any rect in rects { rect.has(at) }
 }

@@ -24,6 +24,21 @@ test "a pose is in one area if the robot can stand there, and otherwise in none"
   }
 }
 
+test "a load fits somewhere on a path if it can stand at one of its points" (
+  obstacles: List<SmallRect>,
+  load: SmallFootprint,
+  heading: Heading,
+) {
+  room = small_room(obstacles)
+  for at in points_of(rect(-12, -5, 21, 21)) {
+    for path in [rect(at.x, at.y, at.x + 7, at.y), rect(at.y, at.x, at.y, at.x + 7)] {
+      expect fits_somewhere(room, load.footprint(), heading, path)
+        == points_of(path)
+          .any(point => room.can_stand(load.footprint(), Pose { at: point, heading }))
+    }
+  }
+}
+
 const pallet = Footprint { front: 1200, back: 500, left: 600, right: 550 }
 
 // Square rooms, one inside another, with a door in the middle of each one's south wall.

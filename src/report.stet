@@ -1,5 +1,6 @@
 // Words the results for a reader.
 import ./circle { Circle }
+import ./free_areas { fits_somewhere }
 import ./geometry { Point, Rect, are_in_range }
 import ./layout { Block, Layout, Load }
 import ./plan { Plan }
@@ -140,8 +141,8 @@ fn why_unreachable(plan: Plan, goal: Goal, by_sliding: Reach?) -> Reason {
 
   spec can_slide = is_reachable(plan.room, plan.footprint, :sliding, plan.start, goal)
   spec can_start = plan.room.may_stand(plan.footprint, plan.start)
-  spec can_end = any heading: Heading {
-    goal.accepts(heading) and plan.room.may_stand(plan.footprint, Pose { at: goal.at, heading })
+  spec can_end = any stop: Pose {
+    goal.allows(stop) and plan.room.may_stand(plan.footprint, stop)
   }
 
   claim match result {
@@ -152,7 +153,7 @@ fn why_unreachable(plan: Plan, goal: Goal, by_sliding: Reach?) -> Reason {
   }
 
   fits_there = Heading.all.any(heading => {
-    goal.accepts(heading) and plan.room.can_stand(plan.footprint, Pose { at: goal.at, heading })
+    goal.accepts(heading) and fits_somewhere(plan.room, plan.footprint, heading, goal.stops())
   })
 
   if not plan.room.can_stand(plan.footprint, plan.start) {
