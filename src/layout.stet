@@ -20,7 +20,17 @@ pub data Block {
 } where west <= east and south <= north, "needs west <= east and south <= north"
 
 pub data Start { x: Coordinate, y: Coordinate, heading: Heading }
-pub data Station { name: Name, x: Coordinate, y: Coordinate, heading: Heading? }
+
+// `stop_short` is optional twice over, to tell a null from a missing field.
+pub data Station {
+  name: Name,
+  x: Coordinate,
+  y: Coordinate,
+  heading: Heading?,
+  stop_short: Extent??,
+}
+  where stop_short is not some(none), "stop_short can't be null",
+    stop_short is none or heading is not none, "stop_short needs a heading"
 
 pub data Load {
   name: Name,
@@ -85,7 +95,10 @@ pub fn Block.rect(self) -> Rect {
 
 pub fn Start.pose(self) -> Pose { Pose { at: Point { x: @x, y: @y }, heading: @heading } }
 
-pub fn Station.goal(self) -> Goal { Goal { at: Point { x: @x, y: @y }, heading: @heading } }
+pub fn Station.goal(self) -> Goal {
+  stop_short = if @stop_short is some(some(allowed)) { allowed } else { 0 }
+  Goal { at: Point { x: @x, y: @y }, heading: @heading, stop_short }
+}
 
 pub fn Load.footprint(self) -> Footprint {
   Footprint { front: @front, back: @back, left: @left, right: @right }

@@ -62,6 +62,30 @@ test "a load slides unless it says that it doesn't" {
   expect complaint(`"back": 8`, `"back": 8, "slides": null`) == `"loads[0].slides": is null`
 }
 
+test "a station with a heading may allow stopping short" {
+  allowed = each(0, 1, 1_000_000_000)
+  layout = parse(source.replace(`"west"}`, "\"west\", \"stop_short\": {allowed}}"))
+  expect layout.stations.map(station => station.goal().stop_short) == [0, allowed]
+}
+
+test "any other stop_short is refused by name" {
+  (value, message) = each(
+    ("-1", `"stations[1].stop_short": must be 0 to 1000000000`),
+    ("1000000001", `"stations[1].stop_short": must be 0 to 1000000000`),
+    ("1.5", `"stations[1].stop_short": must be a whole number`),
+    (`"5"`, `"stations[1].stop_short": must be a whole number`),
+    ("true", `"stations[1].stop_short": must be a whole number`),
+    ("null", `"stations[1]": stop_short can't be null`),
+  )
+  expect complaint(`"west"}`, "\"west\", \"stop_short\": {value}}") == message
+}
+
+test "a station with no heading can't have stop_short, even if it's 0" {
+  fields = each(`"stop_short": 5`, `"stop_short": 0`, `"heading": null, "stop_short": 5`)
+  expect complaint(`"y": 40`, "\"y\": 40, {fields}") == `"stations[0]": stop_short needs a heading`
+  expect complaint(`"y": 40`, `"y": 40, "heading": null`) == "accepted"
+}
+
 test "no slip can hide an obstacle, or a station's heading" {
   expect complaint(`"start"`, `"obstacles": [], "start"`) == `"obstacles": appears twice`
   expect complaint(`"north": 4`, `"north": 4, "north": 2`) == `"obstacles[0].north": appears twice`

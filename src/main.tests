@@ -19,7 +19,7 @@ test "prints the example's report, from a file or from standard input" with scen
   })
 }
 
-// Layouts with loads that can't slide, and the reports that the owner expects for them.
+// Layouts, and the reports that the owner expects for them.
 const cases = embed "../test/cases/"
 
 fn case_file(name: Str) -> Text {
@@ -47,6 +47,13 @@ test "a wrong value for slides is a mistake in the layout" with scenarios {
   message = "reach-map: \"loads[0].slides\": must be true or false\n"
   with_tool(() => {
     expect run_command("", input: input) == CommandResult { exit_code: 1, stderr: message }
+  })
+}
+
+test "a load that's too long for its dock stops short of it" with scenarios {
+  with_tool(() => {
+    expect run_command("", input: case_file("short-of-a-wall.json"))
+      == CommandResult { stdout: case_file("short-of-a-wall.txt") }
   })
 }
 

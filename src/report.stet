@@ -83,10 +83,11 @@ fn load_section(layout: Layout, load: Load, plan: Plan) -> Text {
   for i, trip in plan.trips {
     name = layout.stations[i].name
     if trip.route is some(route) {
-      can_turn = plan.room.can_turn(Circle.around(plan.footprint), trip.goal.at)
-      turning = if can_turn { "room to turn" } else { "no room to turn" }
-      text.add("  {name}: reachable, with {turning} there\n")
       proof route_is_in_range(plan.room, plan.footprint, route)
+      stop = route[route.size - 1].at
+      can_turn = plan.room.can_turn(Circle.around(plan.footprint), stop)
+      turning = if can_turn { "room to turn" } else { "no room to turn" }
+      text.add("  {name}: reachable{shortfall(route, trip.goal)}, with {turning} there\n")
       text.add(directions(route, "    "))
     } else {
       text.add("  {name}: unreachable, {why_unreachable(plan, trip.goal, by_sliding).words}\n")
@@ -113,8 +114,9 @@ fn impact_lines(layout: Layout, plans: [Plan], added: [Block]) -> Text {
         :already_unreachable | :same_route => {}
         :cut_off => text.add("    {name}: cut off\n")
         :detour(route) => {
-          text.add("    {name}: still reachable, by another route\n")
           proof route_is_in_range(changed, plan.footprint, route)
+          short = shortfall(route, plan.trips[i].goal)
+          text.add("    {name}: still reachable{short}, by another route\n")
           text.add(directions(route, "      "))
         }
       }
@@ -122,6 +124,14 @@ fn impact_lines(layout: Layout, plans: [Plan], added: [Block]) -> Text {
   }
 
   text
+}
+
+// How far from the goal the route ends, or nothing if it gets all the way.
+fn shortfall(route: [Pose], goal: Goal) -> Text {
+  proved require route.size > 0, is_in_range(route)
+
+  distance = route[route.size - 1].at.distance_to(goal.at)
+  if distance == 0 { "" } else { " {distance} mm short" }
 }
 
 table Reason      | words: Str {
