@@ -50,10 +50,30 @@ test "a wrong value for slides is a mistake in the layout" with scenarios {
   })
 }
 
-test "a load that's too long for its dock stops short of it" with scenarios {
+test "prints the expected reports for loads that stop short" with scenarios {
+  name = each(
+    "short-of-a-wall",
+    "just-enough-allowance",
+    "short-of-a-pillar",
+    "short-under-proposals",
+    "short-in-an-aisle",
+    "largest-allowance",
+  )
   with_tool(() => {
-    expect run_command("", input: case_file("short-of-a-wall.json"))
-      == CommandResult { stdout: case_file("short-of-a-wall.txt") }
+    expect run_command("", input: case_file("{name}.json"))
+      == CommandResult { stdout: case_file("{name}.txt") }
+  })
+}
+
+test "a wrong stop_short is a mistake in the layout" with scenarios {
+  (fields, message) = each(
+    (`"stop_short": 1000`, `"stations[0]": stop_short needs a heading`),
+    (`"heading": "east", "stop_short": -1`, `"stations[0].stop_short": must be 0 to 1000000000`),
+  )
+  input = case_file("short-of-a-wall.json").replace(`"heading": "east", "stop_short": 1000`, fields)
+  with_tool(() => {
+    expect run_command("", input: input)
+      == CommandResult { exit_code: 1, stderr: "reach-map: {message}\n" }
   })
 }
 
