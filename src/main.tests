@@ -65,6 +65,19 @@ test "prints the expected reports for loads that stop short" with scenarios {
   })
 }
 
+// If the robot had to stop where the load first fits, it would reach the dock only with the crate.
+test "filling the space behind a fence doesn't make its dock reachable" with scenarios {
+  (input, expected) = (case_file("fenced-dock.json"), case_file("fenced-dock.txt"))
+  crate = `{"west": 8000, "south": 2000, "east": 12000, "north": 4000},`
+  with_tool(() => {
+    expect run_command("", input: input) == CommandResult { stdout: expected }
+    expect run_command("", input: input.replace(`"obstacles": [`, "\"obstacles\": [{crate}"))
+      == CommandResult {
+        stdout: expected.replace("fits there but has no route", "doesn't fit there"),
+      }
+  })
+}
+
 test "a wrong stop_short is a mistake in the layout" with scenarios {
   (fields, message) = each(
     (`"stop_short": 1000`, `"stations[0]": stop_short needs a heading`),
