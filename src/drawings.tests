@@ -6,7 +6,7 @@ import ./model { Model }
 import ./robot { Footprint, Heading, Pose }
 import ./samples { points_of, rect }
 
-pub data DrawnStation { name: Text, at: Point, heading: Heading? }
+pub data DrawnStation { name: Text, at: Point, heading: Heading?, stop_short: Int? = none }
 pub data DrawnLoad { name: Text, footprint: Footprint, slides: Bool? = none }
 pub data DrawnProposal { name: Text, obstacles: List<Rect> }
 
@@ -61,6 +61,16 @@ pub fn Drawing.with_both_kinds(self) -> Drawing {
   Drawing { ..self, loads }
 }
 
+// The same layout, where most of the stations that have a heading allow stopping short.
+pub fn Drawing.with_allowances(self, edit rng: random.Rng) -> Drawing {
+  var stations = copy @stations
+  for edit station in stations {
+    if station.heading is not none and rng.below(8) > 0 { station.stop_short = rng.below(16) }
+  }
+
+  Drawing { ..self, stations }
+}
+
 // Most are well inside the floor, but some are on a wall or beyond it.
 fn random_point(edit rng: random.Rng, floor: Rect) -> Point {
   margin = if rng.below(5) == 0 { -3 } else { 3 }
@@ -91,7 +101,8 @@ fn random_footprint(edit rng: random.Rng) -> Footprint {
 pub fn Drawing.json(self) -> Text {
   stations = @stations.map(station => {
     heading = if station.heading is some(wanted) { ", \"heading\": \"{wanted.name}\"" } else { "" }
-    "\{\"name\": \"{station.name}\", \"x\": {station.at.x}, \"y\": {station.at.y}{heading}}"
+    short = if station.stop_short is some(allowed) { ", \"stop_short\": {allowed}" } else { "" }
+    "\{\"name\": \"{station.name}\", \"x\": {station.at.x}, \"y\": {station.at.y}{heading}{short}}"
   })
 
   loads = @loads.map(load => {

@@ -128,6 +128,50 @@ test "the drawn loads that can't slide give every kind of line that they can, ma
   }
 }
 
+test "so does every line, when stations allow stopping short" with scenarios {
+  var rng = random.new(each(0..2 * drawing_count))
+  drawing = random_drawing(edit rng).with_both_kinds().with_allowances(edit rng)
+  with_tool(() => {
+    outcome = run_command("", input: drawing.json())
+    expect outcome.exit_code == 0 and outcome.stderr == ""
+    expect_report(drawing, outcome.stdout)
+  })
+}
+
+test "the drawn allowances give every kind of line that they can, many times" {
+  var printed = ""
+  for seed in 0..2 * drawing_count {
+    var rng = random.new(seed)
+    var drawing = random_drawing(edit rng).with_both_kinds().with_allowances(edit rng)
+    drawing.stations.retain(station => station.stop_short is some(allowed) and allowed > 0)
+    printed.add(report.report(layout.parse(drawing.json())))
+  }
+
+  for words in [
+    "short, with room",
+    "short, with no room",
+    "short, by another route",
+    "reachable, by another",
+    "doesn't fit there",
+    "has no route",
+    "only by sliding",
+    "cut off",
+  ] {
+    expect printed.count(words) >= 30
+  }
+}
+
+test "a stop_short of 0 changes nothing" {
+  var rng = random.new(each(0..drawing_count))
+  var drawing = random_drawing(edit rng).with_both_kinds()
+  plain = report.report(layout.parse(drawing.json()))
+  for edit station in drawing.stations {
+    if station.heading is not none { station.stop_short = 0 }
+  }
+
+  expect report.report(layout.parse(drawing.json())) == plain
+}
+
 test "saying that a load slides changes nothing" with scenarios {
   input = example.replace(`"right": 400`, `"right": 400, "slides": true`)
   with_tool(() => {

@@ -2,7 +2,7 @@
 // the routes are left to the program, and the model drives those as they're worded.
 import ./drawings { Drawing, DrawnLoad, DrawnStation }
 import ./geometry { Point, Rect }
-import ./model { Model }
+import ./model { Model, stops_for }
 import ./robot { Heading, Pose }
 
 // The route that was printed to each station, if any.
@@ -72,10 +72,10 @@ fn Reader.expect_load(edit self, drawing: Drawing, load: DrawnLoad) -> Routes {
 
   var routes: Routes = []
   for station in drawing.stations {
-    if is_reached(station, reachable) {
-      room = if model.has_room_to_turn(station.at) { "room" } else { "no room" }
-      @expect_line("  {station.name}: reachable, with {room} to turn there")
-      routes.push(@expect_route("    ", model, travel, drawing.start, station))
+    if stop_for(station, reachable) is some(stop) {
+      room = if model.has_room_to_turn(stop) { "room" } else { "no room" }
+      @expect_line("  {station.name}: reachable{short(station, stop)}, with {room} to turn there")
+      routes.push(@expect_route("    ", model, travel, drawing.start, station, stop))
       continue
     }
 
@@ -114,11 +114,16 @@ fn Reader.expect_impacts(
   @expect_line("  Load {load.name}: loses {stations(lost_count)}")
   for i, station in drawing.stations {
     route = routes[i] else continue
-    if not is_reached(station, reachable) {
+    some(stop) = stop_for(station, reachable) else {
       @expect_line("    {station.name}: cut off")
-    } else if not model.is_clear(route) {
-      @expect_line("    {station.name}: still reachable, by another route")
-      _ = @expect_route("      ", model, travel, drawing.start, station)
+      continue
+    }
+
+    if model.is_clear(route) {
+      expect route[route.size - 1].at == stop
+    } else {
+      @expect_line("    {station.name}: still reachable{short(station, stop)}, by another route")
+      _ = @expect_route("      ", model, travel, drawing.start, station, stop)
     }
   }
 }
@@ -130,6 +135,7 @@ fn Reader.expect_route(
   travel: Travel,
   start: Pose,
   station: DrawnStation,
+  stop: Point,
 ) -> List<Pose> {
   @expect_line("{indent}start at ({start.at.x}, {start.at.y}) facing {start.heading.name}")
   var route: List<Pose> = [start], pose = start
@@ -138,10 +144,11 @@ fn Reader.expect_route(
     route.push(pose)
   }
 
-  expect poses_at(station).has(pose)
+  ends = poses_at(station).filter(end => end.at == stop)
+  expect ends.has(pose)
   model.expect_clear(route)
   if travel.turns is some(turns) {
-    fewest = poses_at(station).filter_map(end => turns.get(end)).min() else panic("it's reached")
+    fewest = ends.filter_map(end => turns.get(end)).min() else panic("it's reached")
     model.expect_driven(route, station.heading, fewest)
   }
 
@@ -172,10 +179,20 @@ fn after_step(from: Pose, step: Str) -> Pose {
   Pose { ..from, at }
 }
 
+// The poses that count as getting to the station, with the nearest first.
 fn poses_at(station: DrawnStation) -> List<Pose> {
-  Heading.all
-    .filter(heading => station.heading is none or station.heading == heading)
-    .map(heading => Pose { at: station.at, heading })
+  heading = station.heading
+    else return Heading.all.map(any_way => Pose { at: station.at, heading: any_way })
+  stops_for(Pose { at: station.at, heading }, station.stop_short else 0)
+}
+
+fn stop_for(station: DrawnStation, reachable: Set<Pose>) -> Point? {
+  poses_at(station).first_where(pose => reachable.has(pose))?.at
+}
+
+fn short(station: DrawnStation, stop: Point) -> Text {
+  if stop == station.at { return "" }
+  " {(station.at.x - stop.x).abs() + (station.at.y - stop.y).abs()} mm short"
 }
 
 fn is_reached(station: DrawnStation, reachable: Set<Pose>) -> Bool {
