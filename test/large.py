@@ -20,6 +20,7 @@ PITCH = 5000
 HEADINGS = ["east", "north", "west", "south"]
 SIDES = ["west", "south", "east", "north"]
 MOVES = ["drive forward", "slide left", "drive backward", "slide right"]
+FORWARD = [(1, 0), (0, 1), (-1, 0), (0, -1)]
 
 
 def block(west, south, east, north):
@@ -58,6 +59,16 @@ def make_layout():
             block(x + side, y - 1300, x + side, y + 1300),
             block(x - 1300, y + side, x + 1300, y + side),
         ]
+
+    # These allow any stop on the floor. They're in a rack, or 100 km past the end of an aisle.
+    for number in range(60):
+        (x, y), quarters = crossing(), rng.randrange(4)
+        dx, dy = FORWARD[quarters]
+        x, y = (x + PITCH // 2, y + PITCH // 2) if number % 2 else (x + dx * 10**8, y + dy * 10**8)
+        stations.append({"name": f"d{number}", "x": x, "y": y, "heading": HEADINGS[quarters], "stop_short": 10**9})
+
+    # The same for the two stations that the first proposal cuts off, which only moves these stops.
+    stations += [{**station, "name": station["name"] + " or before", "stop_short": 10**9} for station in stations[:2]]
 
     loads = [
         {"name": "empty", "front": 500, "back": 500, "left": 400, "right": 400},
@@ -132,6 +143,30 @@ class Robot:
 
     def fits(self, x, y, heading):
         return self.can_move(heading, x, y, x, y)
+
+    def stops(self, station):
+        """The nearest stop in each run of allowed points where the robot fits, nearest first.
+
+        The robot can drive along a run, so it gets to all of its points or to none.
+        """
+        x, y, heading = pose_at(station)
+        (dx, dy), allowed = FORWARD[HEADINGS.index(heading)], station.get("stop_short", 0)
+
+        def behind(west, south, east, north):
+            ends = [(x - west) * dx + (y - south) * dy, (x - east) * dx + (y - north) * dy]
+            return min(ends), max(ends)
+
+        def line(first, last):
+            a, b = (x - dx * first, y - dy * first), (x - dx * last, y - dy * last)
+            return *min(a, b), *max(a, b)
+
+        if meets(line(0, allowed), self.floor):
+            first, last = behind(*self.floor)
+            first, last = max(first, 0), min(last, allowed)
+            path = line(first, last)
+            blocked = [behind(*area) for area in self.forbidden(heading, path) if meets(path, area)]
+            for short, _ in gaps(first, last, blocked):
+                yield short, {"x": x - dx * short, "y": y - dy * short, "heading": heading}
 
     def circle_touches(self, x, y, rack):
         west, south, east, north = rack
@@ -291,6 +326,16 @@ def expect_line(lines, expected):
     assert line == expected, f"expected {expected!r}, but got {line!r}"
 
 
+def read_stop(line, robot, station):
+    """Expects the line to give the nearest stop that isn't shut off, and returns it with its words."""
+    said = re.search(r" (\d+) mm short", line)
+    for short, stop in robot.stops(station):
+        if short == (int(said[1]) if said else 0):
+            return stop, f" {short} mm short" if short else ""
+        assert robot.is_shut_off(stop), (line, stop)
+    raise AssertionError(f"{line!r} isn't an allowed stop")
+
+
 def read_route(lines, indent, robot, station):
     """Follows the words, and expects them to lead to the station without touching anything."""
     x, y, heading = robot.start
@@ -303,7 +348,7 @@ def read_route(lines, indent, robot, station):
         else:
             move, length, to = re.fullmatch(indent + r"(\w+ \w+) (\d+) mm to (.*)", line).groups()
             assert robot.slides or move.startswith("drive"), line
-            dx, dy = [(1, 0), (0, 1), (-1, 0), (0, -1)][(HEADINGS.index(heading) + MOVES.index(move)) % 4]
+            dx, dy = FORWARD[(HEADINGS.index(heading) + MOVES.index(move)) % 4]
             x, y = x + dx * int(length), y + dy * int(length)
             assert to == f"({x}, {y})"
         route.append((x, y, heading))
@@ -318,20 +363,22 @@ def check_load(lines, layout, load, by_sliding):
     robot, title, reached = Robot(layout, load, []), lines.popleft(), []
     for station in layout["stations"]:
         if lines[0].startswith(f"  {station['name']}: reachable"):
-            room = "room" if robot.can_turn(station["x"], station["y"]) else "no room"
-            expect_line(lines, f"  {station['name']}: reachable, with {room} to turn there")
-            reached.append((station, read_route(lines, "    ", robot, station)))
+            stop, short = read_stop(lines[0], robot, station)
+            room = "room" if robot.can_turn(stop["x"], stop["y"]) else "no room"
+            expect_line(lines, f"  {station['name']}: reachable{short}, with {room} to turn there")
+            reached.append((station, read_route(lines, "    ", robot, stop)))
             continue
+        stops = [stop for _, stop in robot.stops(station)]
         if not robot.fits(*robot.start):
             reason = "doesn't fit at the start"
         elif station in by_sliding:
             reason = "could get there only by sliding"
-        elif robot.fits(*pose_at(station)):
+        elif stops:
             reason = "fits there but has no route"
         else:
             reason = "doesn't fit there"
         expect_line(lines, f"  {station['name']}: unreachable, the load {reason}")
-        assert robot.is_shut_off(station), station
+        assert all(robot.is_shut_off(stop) for stop in stops), station
     manner = "" if robot.slides else " without sliding"
     assert title == f"Load {load['name']}: reaches {len(reached)} of {counted(len(layout['stations']))}{manner}"
     return reached
@@ -344,11 +391,12 @@ def check_impacts(lines, layout, load, reached, proposed):
             continue
         if lines[0] == f"    {station['name']}: cut off":
             lines.popleft()
-            assert robot.is_shut_off(station), station
+            assert all(robot.is_shut_off(stop) for _, stop in robot.stops(station)), station
             lost_count += 1
         else:
-            expect_line(lines, f"    {station['name']}: still reachable, by another route")
-            read_route(lines, "      ", robot, station)
+            stop, short = read_stop(lines[0], robot, station)
+            expect_line(lines, f"    {station['name']}: still reachable{short}, by another route")
+            read_route(lines, "      ", robot, stop)
     assert title == f"  Load {load['name']}: loses {counted(lost_count)}"
 
 
@@ -374,9 +422,9 @@ layout = make_layout()
 with open("large.json", "w") as file:
     json.dump(layout, file)
 report = subprocess.run([os.environ["PROGRAM"], "large.json"], check=True, stdout=subprocess.PIPE, text=True).stdout
-assert "Load empty: reaches 200 of 200 stations" in report
+assert "Load empty: reaches 262 of 262 stations" in report
 for words in ["s0: cut off", "s1: cut off", "by another route", "no room to turn", "doesn't fit there", "has no route",
-              "only by sliding"]:
+              "only by sliding", "mm short, with", "mm short, by another route"]:
     assert words in report, words
 check_report(layout, report)
 
