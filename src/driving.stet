@@ -8,11 +8,11 @@ import ./flood {
   can_enter, flood, is_closed, is_entered_from, is_flooded, lead_back, route_is_flooded,
 }
 import ./geometry { Point, Rect }
-import ./reach { Goal, is_reachable, leads_to }
+import ./reach { Goal, ends_nearest, is_reachable, leads_to }
 import ./robot { Footprint, Heading, Pose }
 import ./room { Room }
 import ./route { can_follow, direction, has_slide, is_route, is_step, keeps_lane, never_slides }
-import ./strip { Strip, lane_of }
+import ./strip { Strip, is_held, lane_of }
 import ./turning_lanes { turning_places }
 
 pub type Driving {
@@ -42,6 +42,7 @@ pub fn Driving.route_to(self, goal: Goal) -> List<Pose>? {
   claim never panics except ["deep recursion"]
   claim if result is some(poses) {
     leads_to(@room, @footprint, :driving_only, @start, goal, poses)
+      and ends_nearest(@room, @footprint, :driving_only, @start, goal, poses)
   }
 
   claim (result is not none) == is_reachable(@room, @footprint, :driving_only, @start, goal)
@@ -64,10 +65,27 @@ data Arrival { at: Point, strip: Strip, turns: Size }
 
 // The flooded stop that's nearest to the goal, in the first wave that has it.
 fn Driving.best_arrival(self, goal: Goal) -> Arrival? {
+  claim if result is some(arrival) { arrival.is_for(@waves, goal) }
+  claim every pose: Pose {
+    if is_flooded(pose, @waves) { is_as_near(result, goal, pose) }
+  }
+
   stops = goal.stops()
   var best: Arrival? = none
   for turns, wave in @waves {
-    for strip in wave {
+    invariant if best is some(known) { known.is_for(@waves, goal) }
+    invariant every pose: Pose {
+      if is_flooded(pose, @waves[..turns]) { is_as_near(best, goal, pose) }
+    }
+
+    for done, strip in wave {
+      invariant if best is some(known) { known.is_for(@waves, goal) }
+      invariant every pose: Pose {
+        if is_flooded(pose, @waves[..turns]) or is_held(pose, wave[..done]) {
+          is_as_near(best, goal, pose)
+        }
+      }
+
       if not (strip.rect().meets(stops) and goal.accepts(strip.heading)) { continue }
 
       at = strip.rect().nearest_to(goal.at)
@@ -88,11 +106,13 @@ fn Driving.traced_back(self, arrival: Arrival, goal: Goal) -> List<Pose> {
   proved require arrival.is_for(@waves, goal)
   claim never panics except ["deep recursion"]
   claim leads_to(@room, @footprint, :driving_only, @start, goal, result)
+  claim result[result.size - 1].at == arrival.at
 
+  spec stop = Goal { at: arrival.at, heading: goal.heading }
   var backward = List<Pose>(), at = arrival.at, strip = arrival.strip
   for wave in reverse 0..arrival.turns {
     invariant @waves[wave].has(strip), strip.rect().has(at)
-    invariant is_rest_from(@room, @footprint, at, goal, backward)
+    invariant is_rest_from(@room, @footprint, at, stop, backward)
     invariant if backward.is_empty() { strip == arrival.strip }
 
     turn = @turn_into(strip.lane_through(at), at, @waves[wave])
@@ -101,7 +121,7 @@ fn Driving.traced_back(self, arrival: Arrival, goal: Goal) -> List<Pose> {
     heading = if is_heading_fixed { strip.heading } else { @facing(turn.at, at, strip.heading) }
     spec rest = backward
     push_drive(edit backward, turn.at, at, heading)
-    proof drive_leads_on(@room, @footprint, goal, rest, turn.at, at, heading)
+    proof drive_leads_on(@room, @footprint, stop, rest, turn.at, at, heading)
     at = turn.at
     strip = turn.from
   }
@@ -109,7 +129,7 @@ fn Driving.traced_back(self, arrival: Arrival, goal: Goal) -> List<Pose> {
   proof corridor_is_drivable(@room, @footprint, strip, @start.at, at)
   spec rest = backward
   push_drive(edit backward, @start.at, at, @start.heading)
-  proof drive_leads_on(@room, @footprint, goal, rest, @start.at, at, @start.heading)
+  proof drive_leads_on(@room, @footprint, stop, rest, @start.at, at, @start.heading)
   backward.reversed()
 }
 

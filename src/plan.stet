@@ -1,7 +1,7 @@
 // One load's routes to the stations, and what new obstacles would do to them.
 import ./driving { Driving }
 import ./geometry { Rect, are_in_range }
-import ./reach { Goal, Reach, is_reachable, leads_to }
+import ./reach { Goal, Reach, ends_nearest, is_reachable, leads_to }
 import ./robot { Footprint, Motion, Pose }
 import ./room { Room }
 import ./route { can_follow }
@@ -27,6 +27,7 @@ pub spec fn is_right(
 ) -> Bool {
   match trip.route {
     some(route) => leads_to(room, footprint, motion, start, trip.goal, route)
+      and ends_nearest(room, footprint, motion, start, trip.goal, route)
     none => not is_reachable(room, footprint, motion, start, trip.goal)
   }
 }
@@ -89,10 +90,12 @@ pub spec fn Plan.is_impact(self, changed: Room, trip: Trip, impact: Impact) -> B
     :same_route => was_reachable
       and trip.route is some(route)
       and leads_to(changed, @footprint, @motion, @start, trip.goal, route)
+      and ends_nearest(changed, @footprint, @motion, @start, trip.goal, route)
     :detour(detour) => was_reachable
       and trip.route is some(route)
       and not leads_to(changed, @footprint, @motion, @start, trip.goal, route)
       and leads_to(changed, @footprint, @motion, @start, trip.goal, detour)
+      and ends_nearest(changed, @footprint, @motion, @start, trip.goal, detour)
     :cut_off => was_reachable and not is_still_reachable
   }
 }
@@ -109,8 +112,8 @@ pub fn Plan.impacts(self, changed: Room) -> List<Impact> {
   for trip in @trips {
     invariant if search is some(explored) { explored.is_for(changed, @footprint, @motion, @start) }
 
+    proof more_barriers_never_help(@room, changed, @footprint, @motion, @start, trip.goal)
     some(route) = trip.route else {
-      proof more_barriers_never_help(@room, changed, @footprint, @motion, @start, trip.goal)
       found.push(:already_unreachable)
       continue
     }
@@ -190,7 +193,7 @@ proof fn more_barriers_never_help(
     is_reachable(room, footprint, motion, start, goal)
   }
 
-  prove every poses: List<Pose> {
+  claim every poses: List<Pose> {
     if leads_to(changed, footprint, motion, start, goal, poses) {
       leads_to(room, footprint, motion, start, goal, poses)
     }

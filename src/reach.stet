@@ -22,6 +22,8 @@ pub fn Goal.accepts(self, heading: Heading) -> Bool { @heading is none or @headi
 
 // Whether the robot may stop like this: the goal is straight ahead of it, and near enough.
 pub spec fn Goal.allows(self, stop: Pose) -> Bool {
+  claim if @stop_short == 0 { result == (stop.at == @at and @accepts(stop.heading)) }
+
   (ahead, leftward) = as_seen(stop.heading, @at.x - stop.at.x, @at.y - stop.at.y)
   @accepts(stop.heading) and leftward == 0 and 0 <= ahead <= @stop_short
 }
@@ -41,6 +43,8 @@ pub fn Goal.stops(self) -> Rect {
     some(:south) => Rect { ..here, north: @at.y + @stop_short }
   }
 }
+
+pub spec fn Goal.shortfall(self, stop: Point) -> Int { millimeters_between(stop, @at) }
 
 pub spec fn Goal.is_end_of(self, poses: [Pose]) -> Bool {
   poses.last() is some(end) and @allows(end)
@@ -69,6 +73,22 @@ pub spec fn is_reachable(
   goal: Goal,
 ) -> Bool {
   any poses: List<Pose> { leads_to(room, footprint, motion, start, goal, poses) }
+}
+
+// Whether no legal route ends nearer to the goal than these poses do.
+pub spec fn ends_nearest(
+  room: Room,
+  footprint: Footprint,
+  motion: Motion,
+  start: Pose,
+  goal: Goal,
+  poses: [Pose],
+) -> Bool {
+  poses.last() is some(end) and every other: List<Pose> {
+    if leads_to(room, footprint, motion, start, goal, other) {
+      goal.shortfall(end.at) <= goal.shortfall(other[other.size - 1].at)
+    }
+  }
 }
 
 pub type Reach {
@@ -220,6 +240,10 @@ fn cost_after(visit: Visit, footprint: Footprint, to: Pose) -> Int {
 pub fn Reach.route_to(self, goal: Goal) -> List<Pose>? {
   claim never panics except ["deep recursion", cost_after]
   claim if result is some(poses) { leads_to(@room, @footprint, :sliding, @start, goal, poses) }
+  claim if result is some(poses) {
+    ends_nearest(@room, @footprint, :sliding, @start, goal, poses)
+  }
+
   claim (result is not none) == is_reachable(@room, @footprint, :sliding, @start, goal)
 
   last = try @best_area_for(goal)
@@ -261,9 +285,10 @@ fn Reach.best_area_for(self, goal: Goal) -> Size? {
       and goal.accepts(@areas[area].heading)
   }
 
-  claim if result is none {
-    every pose: Pose {
-      if goal.allows(pose) { not is_visited(@areas, @visits, pose) }
+  claim every pose: Pose {
+    if goal.allows(pose) and is_visited(@areas, @visits, pose) {
+      result is some(area)
+        and goal.shortfall(@areas[area].rect.nearest_to(goal.at)) <= goal.shortfall(pose.at)
     }
   }
 

@@ -30,6 +30,12 @@ spec fn Arrival.is_for(self, waves: [List<Strip>], goal: Goal) -> Bool {
     and goal.allows(Pose { at: @at, heading: @strip.heading })
 }
 
+// If the robot may stop at `pose`, there's an arrival that's at least as near to the goal.
+spec fn is_as_near(arrival: Arrival?, goal: Goal, pose: Pose) -> Bool {
+  not goal.allows(pose)
+    or (arrival is some(known) and goal.shortfall(known.at) <= goal.shortfall(pose.at))
+}
+
 spec fn Turn.is_between(
   self,
   room: Room,
