@@ -30,7 +30,7 @@ millimeters, up to a billion either side of 0. x grows to the east, and y to the
 | `floor` | A rectangle, given by its `west`, `south`, `east` and `north` edges, which are walls. |
 | `obstacles` | Optional. A list of such rectangles. Each may have a `name`, for your own use. |
 | `start` | The `x` and `y` of the robot's pivot, and its `heading`: `east`, `north`, `west` or `south`. |
-| `stations` | A list of `name`, `x` and `y`, where the pivot has to get to. With a `heading`, the robot has to face that way there. |
+| `stations` | A list of `name`, `x` and `y`, where the pivot has to get to. With a `heading`, the robot has to face that way there, and `stop_short` may let it stop that many millimeters earlier. |
 | `loads` | A list of `name`, `front`, `back`, `left` and `right`: how far the robot and that load together reach from the pivot. With `"slides": false`, it can't move sideways. |
 | `proposals` | Optional. A list of `name` and `obstacles`. Each is tried alone, and then all are tried together. |
 
@@ -69,21 +69,49 @@ Its routes have the fewest turns possible, even where more turns would save a lo
 turn it drives forward, unless the load wouldn't fit that way round, or that's the last step and the
 station asks for the other heading.
 
+### Stopping short of a station
+A station with a `heading` may have `stop_short`, from 0 to a billion, as in
+[test/cases/short-of-a-wall.json](test/cases/short-of-a-wall.json):
+
+    {"name": "dock", "x": 11400, "y": 3000, "heading": "east", "stop_short": 1000}
+
+A load that doesn't fit there stops at the nearest point straight behind it where it fits, at most
+that far back, and facing that heading. This dock faces east, so behind it is west:
+
+    Load pallet: reaches 1 of 2 stations
+      dock: reachable 701 mm short, with no room to turn there
+        start at (3000, 3000) facing east
+        drive forward 7699 mm to (10699, 3000)
+
+The station counts as reached, and "room to turn there" is about where the robot stops. "The load
+doesn't fit there" means at none of the allowed points. Under a proposal, the stop is worked out
+again, as in `dock: still reachable 201 mm short, by another route`, which is also measured from the
+station. Among 10,000 racks, the largest allowance adds about a millisecond for each station.
+
+The robot passes over a point that it has no route to, even the station itself, and stops at the
+nearest allowed one that it can get to. Otherwise an obstacle on that point would make the station
+reachable. So **a large allowance may leave the robot on the other side of a rack or a fence**.
+
 ## What's proved
 These hold for every layout that the program accepts, and for both kinds of load. For one that can't
-slide, a route means one without sliding. They're about the routes and results as the program holds
-them, before they're put into words.
+slide, a route means one without sliding. A route to a station may end at any stop that the station
+allows. They're about the routes and results as the program holds them, before they're put into
+words.
 - Every route, detours included, goes from the start to its station, keeps the whole footprint off
   the obstacles and inside the walls at each millimeter, and turns only where the circle is clear.
   Each route is also checked again as the program runs, and that check is proved to pass.
+- A route never ends farther back than `stop_short`, beyond its station or to one side of it. With
+  no allowance, it ends at the station itself.
+- No legal route ends at an allowed stop that's nearer to the station. With new obstacles in place,
+  that holds for a detour, and for a route that they don't block.
 - A route for a load that can't slide never moves sideways, and such a load never reaches a station
   that it couldn't reach by sliding.
 - The test for a turn compares squared distances exactly. Where it passes, every point of each
   obstacle and wall is farther from the pivot than every part of the footprint.
 - A station is found unreachable only if no legal route leads there, and the reason that's picked
-  is true: the load doesn't fit at the start, doesn't fit at the station, or fits at both and
-  has no route even by sliding. "Only by sliding" is picked only where the program would find a
-  route for the same footprint if it could slide.
+  is true: the load doesn't fit at the start, fits at none of the station's allowed stops, or fits
+  at the start and at a stop but has no route even by sliding. "Only by sliding" is picked only
+  where the program would find a route for the same footprint if it could slide.
 - Adding obstacles never makes another station reachable.
 - New obstacles are found to cut off exactly the stations that have a route without them, and none
   with them. Any other station gets a new route if, and only if, they block the one that it had.
@@ -99,7 +127,8 @@ The proofs take Stet's own libraries, such as its sorting, to work as they say.
 ## What's only tested
 - Reading the layout, including which field becomes which edge or extent, and the exit codes.
 - Putting the results into words: the names, counts, order and numbers in the report, its "room to
-  turn there", and which obstacles are tried under each proposal's title.
+  turn there" and "mm short", and which obstacles are tried under each proposal's title.
+- That a `stop_short` of 0 gives the same report as none.
 - Whether a heading is the one that a station asks for. The proofs use the program's own test of it.
 - That routes are short, and that those which may slide have no needless steps. Only a few examples
   test that.
@@ -109,7 +138,9 @@ The proofs take Stet's own libraries, such as its sorting, to work as they say.
   search quickly, and that skewed rows and wide floors aren't slow for a load that can't slide.
 
 Two tests check every line of a report, and drive each route as it's worded:
-- src/main.tests runs the command on 200 small layouts that are drawn at random, and on 400 with
-  both kinds of load, and compares it with a model that tries every millimeter.
-- test/large.py runs it on 10,000 racks with both kinds of load, and floods the floor from each
-  station that's called unreachable or cut off.
+- src/main.tests runs the command on 200 small layouts that are drawn at random, on 400 with both
+  kinds of load, and on 400 that also allow stopping short, and compares it with a model that tries
+  every millimeter.
+- test/large.py runs it on 10,000 racks with both kinds of load and the largest allowance. It floods
+  the floor from each station that's called unreachable or cut off, and from each nearer stop that
+  was passed over.
