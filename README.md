@@ -40,7 +40,7 @@ It faces one of the four headings, and moves forward, backward or, unless its lo
 that encloses the whole footprint is clear. Touching counts as a collision, so a gap has to be 2 mm
 wider than the load. A route may pass 1 mm from an obstacle, so **add your safety margin to each
 load**. Most routes that may slide are close to the shortest, but one may go the long way around a
-rack, and be half as long again.
+rack, and be more than twice as long.
 
 On one core, a warehouse of 10,000 racks takes 1 to 3 seconds for each load, whether or not it
 slides and however wide the floor is, and as long again for each proposal that blocks one of that
@@ -90,13 +90,19 @@ station. Among 10,000 racks, the largest allowance adds about a millisecond for 
 
 The robot passes over a point that it has no route to, even the station itself, and stops at the
 nearest allowed one that it can get to. Otherwise an obstacle on that point would make the station
-reachable. So **a large allowance may leave the robot on the other side of a rack or a fence**.
+reachable.
+
+**A station counts as reached even if a fence or a rack lies between it and the stop.** So a
+proposal that walls a dock off may lose no stations. That can happen once the allowance is more than
+the load's `front`.
 
 ## What's proved
-These hold for every layout that the program accepts, and for both kinds of load. For one that can't
-slide, a route means one without sliding. A route to a station may end at any stop that the station
-allows. They're about the routes and results as the program holds them, before they're put into
-words.
+These rules hold for every layout that the program accepts, and for both kinds of load. For one that
+can't slide, a route means one without sliding. A route to a station may end at any stop that the
+station allows, even with a wall between the two.
+
+The proofs cover the planning. Getting each number and heading from your file to the planner is only
+tested, and so is putting the results into words.
 - Every route, detours included, goes from the start to its station, keeps the whole footprint off
   the obstacles and inside the walls at each millimeter, and turns only where the circle is clear.
   Each route is also checked again as the program runs, and that check is proved to pass.
@@ -108,24 +114,26 @@ words.
   that it couldn't reach by sliding.
 - The test for a turn compares squared distances exactly. Where it passes, every point of each
   obstacle and wall is farther from the pivot than every part of the footprint.
-- A station is found unreachable only if no legal route leads there, and the reason that's picked
-  is true: the load doesn't fit at the start, fits at none of the station's allowed stops, or fits
-  at the start and at a stop but has no route even by sliding. "Only by sliding" is picked only
-  where the program would find a route for the same footprint if it could slide.
+- A station is found unreachable only if no legal route leads there.
+- The reason that's picked for it is true. The load doesn't fit at the start, or fits at none of the
+  allowed stops, or fits at both ends but has no route even by sliding. "Only by sliding" is picked
+  only where the program would find a route for the same footprint if it could slide.
 - Adding obstacles never makes another station reachable.
 - New obstacles are found to cut off exactly the stations that have a route without them, and none
   with them. Any other station gets a new route if, and only if, they block the one that it had.
 - Each load's results are worked out for that load, with its way of moving, with the layout's
   floor, start and stations, and with all of its obstacles and no others.
 - A move's direction, such as forward or left, is right for the way that the robot faces.
-- Once a layout is read, the program comes to an end with a report, and doesn't crash on the way.
-  That leaves out running out of memory or stack, and a search whose cost overflows, which takes a
-  way through some 750 million free areas. It says nothing about how long the program takes.
+- Once a layout is read, the program finishes working out its report, and doesn't crash on the way.
+  That leaves out running out of memory or stack, and a route too long to add up, which would cross
+  some 750 million pieces of floor. It says nothing about how long the program takes.
 
 The proofs take Stet's own libraries, such as its sorting, to work as they say.
 
 ## What's only tested
-- Reading the layout, including which field becomes which edge or extent, and the exit codes.
+- Reading the layout, and handing the planner each edge, extent, position, heading and `stop_short`
+  as you wrote it.
+- The exit codes.
 - Putting the results into words: the names, counts, order and numbers in the report, its "room to
   turn there" and "mm short", and which obstacles are tried under each proposal's title.
 - That a `stop_short` of 0 gives the same report as none.
