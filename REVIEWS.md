@@ -47,3 +47,50 @@ The first two use this layout, whose proposed wall runs across the whole floor:
    they can't slide, where README.md says 1 to 3 s. In a zigzag of 10,000 walls, each sliding route
    takes about a second and not a millisecond. Neither is counted as a bug, since the floors are
    20 km or more across.
+
+## 2027-01-07, of 6409920: no bug found
+This second review looked where the one above didn't.
+
+### What was tried
+- 1,500 random warehouses of ordinary size, with real-sized loads of both kinds. A new checker drove
+  all 172,555 routes and detours. It also checked "room to turn there" and the rules on backing and
+  on repeated steps, and looked for loops, needless last turns and missed straight drives. All held.
+- The tickets' "exactly as today": the same warehouses, without the newer fields, through builds from
+  before `slides` (a1d3bdd) and before `stop_short` (d5d2921). The reports matched byte for byte, as
+  they did with `"stop_short": 0`. One station's allowance never changed another's lines.
+- The same warehouses mirrored, with their obstacles shuffled and given twice. No station's verdict
+  or distance short changed, and the same stations were cut off.
+- About 1,700 layouts of up to 12,000 obstacles, many with aisles about as wide as the turning
+  circle: diagonal and ring-shaped aisles, rotated racks, round rooms and pillars, rack legs and
+  noisy scans. Each took under 6 s. Of 200 with 2,000 stations each, the slowest took 19 s. Among
+  10,000 racks, 500 proposals took 9 s.
+- About 40 odd encodings, names and arguments: a byte-order mark, UTF-16, escaped field names,
+  nesting a million deep, invisible characters, and a file name that isn't UTF-8. Also slow
+  non-blocking pipes, and a file replaced during a run. Each was read rightly or refused with the
+  right exit code.
+
+### For the owner to decide
+These follow the spec and NOTES.md, so they aren't counted as bugs. The four above are still open.
+
+5. **A proposal can take away a station's room to turn, and the report doesn't say so.** Here the
+   dock reads "with room to turn there", and the crate only `loses 0 stations`. Once the crate is
+   moved into `obstacles`, the dock reads "with no room to turn there". Should a proposal list that?
+
+       {"floor": {"west": 0, "south": 0, "east": 12000, "north": 6000},
+        "start": {"x": 3000, "y": 3000, "heading": "east"},
+        "stations": [{"name": "dock", "x": 9000, "y": 3000, "heading": "east"}],
+        "loads": [{"name": "pipes", "front": 1500, "back": 1000, "left": 400, "right": 400}],
+        "proposals": [{"name": "crate",
+          "obstacles": [{"west": 8500, "south": 3600, "east": 9500, "north": 4600}]}]}
+
+6. **A proposal that misses the floor reads as harmless.** In examples/warehouse.json, mistype the
+   pallet's south and north as 40000 and 50000. Both loads then read `loses 0 stations`, with no
+   warning, where the real pallet cuts packing off for the pipes. Should an obstacle that's wholly
+   outside the floor be pointed out?
+7. **"Reachable" without sliding can mean thousands of turns.** Take a floor from (-4000, 0) to
+   (14000, 14000) with a diagonal aisle: for each i below 200, one obstacle from (50i, 0) to
+   (50i + 50, 50i), and another from (50i, 50i + 1863) to (50i + 50, 14000). Start the example's
+   empty robot, with `"slides": false`, at (-2000, 2000) facing east. A station at (12000, 12000)
+   counts as reached, by a legal route of 12,797 turns whose drives are mostly 1 mm. With 1900 for
+   1863, it's 459 turns and about 40 mm. The ticket lets the robot turn as often as it needs, but a
+   real one may not manage that. Should a station's line give the number of turns?
