@@ -65,7 +65,26 @@ test "prints the expected reports for loads that stop short" with scenarios {
   })
 }
 
+test "prints the expected reports when something lies between a stop and its station"
+    with scenarios {
+  name = each("walled-off-dock", "on-a-face", "narrow-gateway")
+  with_tool(() => {
+    expect run_command("", input: case_file("{name}.json"))
+      == CommandResult { stdout: case_file("{name}.txt") }
+  })
+}
+
 // If the robot had to stop where the load first fits, it would reach the dock only with the crate.
+test "a crate beside the line behind a narrow gateway changes nothing" with scenarios {
+  crate = `{"west": 8000, "south": 3001, "east": 12000, "north": 4000}`
+  input = case_file("narrow-gateway.json").replace(`"north": 2700},`, "\"north\": 2700}, {crate},")
+  expect input.contains(crate)
+  with_tool(() => {
+    expect run_command("", input: input)
+      == CommandResult { stdout: case_file("narrow-gateway.txt") }
+  })
+}
+
 test "filling the space behind a fence doesn't make its dock reachable" with scenarios {
   (input, expected) = (case_file("fenced-dock.json"), case_file("fenced-dock.txt"))
   crate = `{"west": 8000, "south": 2000, "east": 12000, "north": 4000},`

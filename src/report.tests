@@ -35,3 +35,11 @@ test "a load doesn't fit at a station only if it fits at none of its stops" {
   expect why_unreachable(plan, Goal { ..dock, stop_short: 4 }, none) == :no_route
   expect why_unreachable(plan, Goal { ..dock, stop_short: 50 }, none) == :no_route
 }
+
+test "a load that fits only on the far side of a fence doesn't fit at the station" {
+  room = Room.new(rect(0, 0, 100, 20), [rect(97, 0, 97, 20)])
+  footprint = Footprint { front: 3, back: 1, left: 1, right: 1 }
+  plan = Plan.new(room, footprint, :sliding, pose(10, 10, :east), [])
+  dock = Goal { at: Point { x: 100, y: 10 }, heading: :east, stop_short: 50 }
+  expect why_unreachable(plan, dock, none) == :blocked_station
+}

@@ -1,4 +1,4 @@
-Load pole: reaches 3 of 5 stations
+Load pole: reaches 2 of 5 stations
   just enough: reachable 1001 mm short, with room to turn there
     start at (3000, 3000) facing east
     drive forward 4999 mm to (7999, 3000)
@@ -7,6 +7,4 @@ Load pole: reaches 3 of 5 stations
     start at (3000, 3000) facing east
     drive forward 4999 mm to (7999, 3000)
   zero: unreachable, the load doesn't fit there
-  past the wall: reachable 5001 mm short, with room to turn there
-    start at (3000, 3000) facing east
-    drive forward 4999 mm to (7999, 3000)
+  past the wall: unreachable, the load doesn't fit there

@@ -19,17 +19,13 @@ Proposal bumper:
       drive forward 7399 mm to (1601, 3000)
 
 Proposal bin:
-  Load empty: loses 0 stations
-    dock: still reachable 701 mm short, by another route
-      start at (9000, 3000) facing west
-      drive forward 7699 mm to (1301, 3000)
+  Load empty: loses 1 station
+    dock: cut off
   Load pallet: loses 1 station
     dock: cut off
 
 All proposals together:
-  Load empty: loses 0 stations
-    dock: still reachable 701 mm short, by another route
-      start at (9000, 3000) facing west
-      drive forward 7699 mm to (1301, 3000)
+  Load empty: loses 1 station
+    dock: cut off
   Load pallet: loses 1 station
     dock: cut off
