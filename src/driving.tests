@@ -1,6 +1,6 @@
 import random
 import ./geometry { max_millimeters }
-import ./model { Model, stops_for }
+import ./model { Model }
 import ./samples { SmallFootprint, SmallRect, points_of, pose, rect, scattered_scene, small_floor }
 
 // Compares every goal on the floor with the model, and drives each route.
@@ -50,7 +50,7 @@ test "stops at the nearest allowed point that the model drives to" {
   for at in points_of(small_floor.grown(1, 1)) {
     (heading, stop_short) = (Heading.all[rng.below(4)], rng.below(30))
     route = driving.route_to(Goal { at, heading, stop_short })
-    some(stop) = stops_for(Pose { at, heading }, stop_short)
+    some(stop) = model.stops_for(Pose { at, heading }, stop_short)
         .first_where(end => fewest.has(end)) else {
       expect route is none
       continue

@@ -91,9 +91,22 @@ fn driven(from: Pose, length: Int) -> Pose {
   Pose { ..from, at: Point { x: from.at.x + shift.x, y: from.at.y + shift.y } }
 }
 
-// Where a robot may stop for a station, from the station itself backward.
-pub fn stops_for(station: Pose, stop_short: Int) -> List<Pose> {
-  List.filled_by(stop_short + 1, short => driven(station, -short))
+// Where a robot may stop for a station, from the station itself back to the first thing in the way.
+pub fn Model.stops_for(self, station: Pose, stop_short: Int) -> List<Pose> {
+  var stops: List<Pose> = [station]
+  for short in 1..=stop_short {
+    stop = driven(station, -short)
+    if @is_solid(stop.at) { break }
+    stops.push(stop)
+  }
+
+  stops
+}
+
+// Whether the point is part of an obstacle or a wall.
+fn Model.is_solid(self, at: Point) -> Bool {
+  is_on_floor = @floor.west <= at.x <= @floor.east and @floor.south <= at.y <= @floor.north
+  @blocked.has(at) or (is_on_floor and not @is_free(at.x, at.y))
 }
 
 // Drives the route, and says whether the robot is clear at every millimeter and in every turn.

@@ -169,6 +169,17 @@ pub proof fn adding_obstacles_never_helps(
   }
 }
 
+// However far short the robot may stop, it never reaches a goal that's off the floor or inside an
+// obstacle.
+pub proof fn buried_goals_are_never_reached(plan: Plan, trip: Trip) {
+  require plan.trips.has(trip), trip.route is not none
+  claim plan.room.floor.has(trip.goal.at)
+  claim every barrier in plan.room.barriers.rects {
+    not (barrier.west < trip.goal.at.x < barrier.east
+      and barrier.south < trip.goal.at.y < barrier.north)
+  }
+}
+
 // If the program finds a route without sliding, it also finds one when the load may slide.
 pub proof fn sliding_never_hurts(room: Room, footprint: Footprint, start: Pose, goals: [Goal]) {
   claim if Plan.new(room, footprint, :driving_only, start, goals) returns driven {

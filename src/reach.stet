@@ -46,8 +46,8 @@ pub fn Goal.stops(self) -> Rect {
 
 pub spec fn Goal.shortfall(self, stop: Point) -> Int { millimeters_between(stop, @at) }
 
-pub spec fn Goal.is_end_of(self, poses: [Pose]) -> Bool {
-  poses.last() is some(end) and @allows(end)
+pub spec fn Goal.is_end_of(self, room: Room, poses: [Pose]) -> Bool {
+  poses.last() is some(end) and @allows(end) and room.may_see(end.at, @at)
 }
 
 // Whether these poses are a legal route from the start to the goal.
@@ -60,7 +60,7 @@ pub spec fn leads_to(
   poses: [Pose],
 ) -> Bool {
   is_route(room, footprint, start, poses)
-    and goal.is_end_of(poses)
+    and goal.is_end_of(room, poses)
     and (motion is :sliding or never_slides(poses))
 }
 

@@ -1,6 +1,6 @@
 import random
 import ./geometry { max_millimeters }
-import ./model { Model, stops_for }
+import ./model { Model }
 import ./samples { SmallFootprint, SmallRect, points_of, pose, rect, scattered_scene, small_floor }
 
 // Compares every pose on the floor with the model, and drives each route.
@@ -46,7 +46,7 @@ test "stops at the nearest allowed point that the model reaches" {
   reach = Reach.explore(Room.new(small_floor, scene.obstacles), scene.footprint, scene.start)
   for at in points_of(small_floor.grown(1, 1)) {
     (heading, stop_short) = (Heading.all[rng.below(4)], rng.below(30))
-    stop = stops_for(Pose { at, heading }, stop_short).first_where(end => reachable.has(end))
+    stop = model.stops_for(Pose { at, heading }, stop_short).first_where(end => reachable.has(end))
     goal = Goal { at, heading, stop_short }
     expect reach.gets_to(goal) == (stop is not none)
     route = reach.route_to(goal)

@@ -2,7 +2,7 @@
 // the routes are left to the program, and the model drives those as they're worded.
 import ./drawings { Drawing, DrawnLoad, DrawnStation }
 import ./geometry { Point, Rect }
-import ./model { Model, stops_for }
+import ./model { Model }
 import ./robot { Heading, Pose }
 
 // The route that was printed to each station, if any.
@@ -65,14 +65,14 @@ fn Reader.expect_load(edit self, drawing: Drawing, load: DrawnLoad) -> Routes {
   travel = Travel.new(model, drawing.start, load)
   reachable = travel.reachable
   by_sliding = model.reachable_from(drawing.start)
-  reached_count = drawing.stations.count(station => is_reached(station, reachable))
+  reached_count = drawing.stations.count(station => is_reached(model, station, reachable))
   total = stations(drawing.stations.size)
   manner = if load.slides == false { " without sliding" } else { "" }
   @expect_title("Load {load.name}: reaches {reached_count} of {total}{manner}")
 
   var routes: Routes = []
   for station in drawing.stations {
-    if stop_for(station, reachable) is some(stop) {
+    if stop_for(model, station, reachable) is some(stop) {
       room = if model.has_room_to_turn(stop) { "room" } else { "no room" }
       @expect_line("  {station.name}: reachable{short(station, stop)}, with {room} to turn there")
       routes.push(@expect_route("    ", model, travel, drawing.start, station, stop))
@@ -81,9 +81,9 @@ fn Reader.expect_load(edit self, drawing: Drawing, load: DrawnLoad) -> Routes {
 
     reason = if not model.fits(drawing.start) {
       "doesn't fit at the start"
-    } else if is_reached(station, by_sliding) {
+    } else if is_reached(model, station, by_sliding) {
       "could get there only by sliding"
-    } else if poses_at(station).any(pose => model.fits(pose)) {
+    } else if poses_at(model, station).any(pose => model.fits(pose)) {
       "fits there but has no route"
     } else {
       "doesn't fit there"
@@ -108,13 +108,13 @@ fn Reader.expect_impacts(
   reachable = travel.reachable
   var lost_count = 0
   for i, station in drawing.stations {
-    if routes[i] is not none and not is_reached(station, reachable) { lost_count += 1 }
+    if routes[i] is not none and not is_reached(model, station, reachable) { lost_count += 1 }
   }
 
   @expect_line("  Load {load.name}: loses {stations(lost_count)}")
   for i, station in drawing.stations {
     route = routes[i] else continue
-    some(stop) = stop_for(station, reachable) else {
+    some(stop) = stop_for(model, station, reachable) else {
       @expect_line("    {station.name}: cut off")
       continue
     }
@@ -144,7 +144,7 @@ fn Reader.expect_route(
     route.push(pose)
   }
 
-  ends = poses_at(station).filter(end => end.at == stop)
+  ends = poses_at(model, station).filter(end => end.at == stop)
   expect ends.has(pose)
   model.expect_clear(route)
   if travel.turns is some(turns) {
@@ -180,14 +180,14 @@ fn after_step(from: Pose, step: Str) -> Pose {
 }
 
 // The poses that count as getting to the station, with the nearest first.
-fn poses_at(station: DrawnStation) -> List<Pose> {
+fn poses_at(model: Model, station: DrawnStation) -> List<Pose> {
   heading = station.heading
     else return Heading.all.map(any_way => Pose { at: station.at, heading: any_way })
-  stops_for(Pose { at: station.at, heading }, station.stop_short else 0)
+  model.stops_for(Pose { at: station.at, heading }, station.stop_short else 0)
 }
 
-fn stop_for(station: DrawnStation, reachable: Set<Pose>) -> Point? {
-  poses_at(station).first_where(pose => reachable.has(pose))?.at
+fn stop_for(model: Model, station: DrawnStation, reachable: Set<Pose>) -> Point? {
+  poses_at(model, station).first_where(pose => reachable.has(pose))?.at
 }
 
 fn short(station: DrawnStation, stop: Point) -> Text {
@@ -195,8 +195,8 @@ fn short(station: DrawnStation, stop: Point) -> Text {
   " {(station.at.x - stop.x).abs() + (station.at.y - stop.y).abs()} mm short"
 }
 
-fn is_reached(station: DrawnStation, reachable: Set<Pose>) -> Bool {
-  poses_at(station).any(pose => reachable.has(pose))
+fn is_reached(model: Model, station: DrawnStation, reachable: Set<Pose>) -> Bool {
+  poses_at(model, station).any(pose => reachable.has(pose))
 }
 
 fn stations(count: Int) -> Text {

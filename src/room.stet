@@ -61,6 +61,15 @@ pub spec fn Room.may_turn(self, circle: Circle, at: Point) -> Bool {
   every barrier in @barriers.rects { not circle.touches(at, barrier) }
 }
 
+// Whether nothing touches the line from `from` to `to`, which runs along an axis, except at `to`.
+pub spec fn Room.may_see(self, from: Point, to: Point) -> Bool {
+  every at: Point {
+    if Rect.spanning(from, to).has(at) and at != to {
+      every barrier in @barriers.rects { not barrier.has(at) }
+    }
+  }
+}
+
 // A robot that may stand somewhere is wholly on the floor, and not only its pivot.
 pub proof fn stays_on_the_floor(room: Room, footprint: Footprint, pose: Pose, point: Point) {
   require room.may_stand(footprint, pose)
