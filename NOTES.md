@@ -1,22 +1,16 @@
 # Notes
 
 ## Open questions about the spec
-- Where should the robot stop if the nearest point where the load fits has no route, but an allowed
-  point farther back has one? Say a fence crosses the way to a dock, with room for the load behind
-  it. By the words of the ticket for `stop_short`, that dock is unreachable. But a crate on the dock
-  would then move the stop to this side of the fence and make it reachable, which SPEC.md and rule 4
-  forbid. So the robot stops at the nearest allowed point that it can get to, even if the load would
-  fit at the station itself. Is that what you want? To keep it from stopping at the fence, give that
-  station a smaller `stop_short`.
+None.
 
 ## Rules that must always hold
 1. A printed route never brings any part of the robot or its load into contact with an obstacle or
    a wall.
 2. The robot turns only where the whole circle around its loaded footprint is clear, and rounding
    never decides that.
-3. A station is called unreachable only if there really is no route to it, or to any point behind it
-   that its `stop_short` allows. For a load that can't slide, only routes without sliding count,
-   however many turns they take.
+3. A station is called unreachable only if there really is no route to it, or to any allowed stop
+   behind it. For a load that can't slide, only routes without sliding count, however many turns
+   they take.
 4. Adding an obstacle never makes another station reachable, whether or not the load slides.
 5. A proposed obstacle is said to cut off exactly the stations that I can reach now and couldn't
    reach with it in place. Each load is judged by its own way of moving.
@@ -26,14 +20,17 @@
    of it.
 9. The printed distance is exactly how far the route's end is from the station.
 10. A station without `stop_short`, or with 0, is reported as if there were no such field.
+11. The robot never counts as reaching a station with an obstacle or a wall on the line between
+    them. The station's own point isn't part of that line.
 
 ## Other rules
 - `stop_short` is a whole number from 0 to a billion, on a station with a heading. Anything else,
   even `null`, or 0 on a station with no heading, is a mistake in the layout.
 - The robot stops as near to the station as it can get, facing the station's heading, even if a stop
-  farther back would take fewer turns. An obstacle or a wall may lie between it and the station.
-- The reasons for "unreachable" are about all of a station's allowed points: the load "doesn't fit
-  there" if it fits at none, and "could get there only by sliding" if sliding gets it to any.
+  farther back would take fewer turns, or the load would fit at a nearer one that has no route.
+- The reasons for "unreachable" are about all of a station's allowed points, and no others: the load
+  "doesn't fit there" if it fits at none, and "could get there only by sliding" if sliding gets it
+  to any.
 - A proposal that only moves the stop back doesn't cut the station off. Its new distance is from the
   station, and not from the old stop.
 - A load slides unless it has `"slides": false`. Any value but `true` or `false`, even `null`, is a

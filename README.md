@@ -88,18 +88,19 @@ doesn't fit there" means at none of the allowed points. Under a proposal, the st
 again, as in `dock: still reachable 201 mm short, by another route`, which is also measured from the
 station. Among 10,000 racks, the largest allowance adds about a millisecond for each station.
 
-The robot passes over a point that it has no route to, even the station itself, and stops at the
-nearest allowed one that it can get to. Otherwise an obstacle on that point would make the station
-reachable.
+A point is an allowed stop only if no obstacle or wall touches the straight line from there to the
+station, apart from the station's own point. So a station on a wall or on a rack's near face can be
+reached by stopping short, but one that's 1 mm inside the rack or outside the floor can't. A proposal
+that touches the line cuts the station off, even if it doesn't block the route.
 
-**A station counts as reached even if a fence or a rack lies between it and the stop.** So a
-proposal that walls a dock off may lose no stations. That can happen once the allowance is more than
-the load's `front`.
+**Only the line is tested, so a gateway that's too narrow for the load doesn't rule out a stop
+before it,** as in [test/cases/narrow-gateway.json](test/cases/narrow-gateway.json). The robot stops
+at the nearest allowed point that it can get to, even if the load would fit at a nearer one.
 
 ## What's proved
 These rules hold for every layout that the program accepts, and for both kinds of load. For one that
 can't slide, a route means one without sliding. A route to a station may end at any stop that the
-station allows, even with a wall between the two.
+station allows.
 
 The proofs cover the planning. Getting each number and heading from your file to the planner is only
 tested, and so is putting the results into words.
@@ -108,6 +109,9 @@ tested, and so is putting the results into words.
   Each route is also checked again as the program runs, and that check is proved to pass.
 - A route never ends farther back than `stop_short`, beyond its station or to one side of it. With
   no allowance, it ends at the station itself.
+- No obstacle or wall touches the line from a route's end to its station, apart from the station's
+  own point. With new obstacles in place, that holds for each station that's still reachable. A
+  station that's outside the floor or inside an obstacle is never reached.
 - No legal route ends at an allowed stop that's nearer to the station. With new obstacles in place,
   that holds for a detour, and for a route that they don't block.
 - A route for a load that can't slide never moves sideways, and such a load never reaches a station

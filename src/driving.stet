@@ -52,7 +52,8 @@ pub fn Driving.route_to(self, goal: Goal) -> List<Pose>? {
 
   // So the check below always passes. It's cheap, and stays as a last defense for the robot.
   prove leads_to(@room, @footprint, :driving_only, @start, goal, poses)
-  is_at_goal = poses.last() is some(end) and goal.stops().has(end.at) and goal.accepts(end.heading)
+  is_at_goal =
+    poses.last() is some(end) and goal.stops(@room).has(end.at) and goal.accepts(end.heading)
   if not (is_at_goal and can_follow(@room, @footprint, @start, poses)) or has_slide(poses) {
     panic("a planned route is clear, doesn't slide, and ends at its goal")
   }
@@ -65,24 +66,24 @@ data Arrival { at: Point, strip: Strip, turns: Size }
 
 // The flooded stop that's nearest to the goal, in the first wave that has it.
 fn Driving.best_arrival(self, goal: Goal) -> Arrival? {
-  claim if result is some(arrival) { arrival.is_for(@waves, goal) }
+  claim if result is some(arrival) { arrival.is_for(@room, @waves, goal) }
   claim every pose: Pose {
-    if is_flooded(pose, @waves) { is_as_near(result, goal, pose) }
+    if is_flooded(pose, @waves) { is_as_near(@room, result, goal, pose) }
   }
 
-  stops = goal.stops()
+  stops = goal.stops(@room)
   var best: Arrival? = none
   for turns, wave in @waves {
-    invariant if best is some(known) { known.is_for(@waves, goal) }
+    invariant if best is some(known) { known.is_for(@room, @waves, goal) }
     invariant every pose: Pose {
-      if is_flooded(pose, @waves[..turns]) { is_as_near(best, goal, pose) }
+      if is_flooded(pose, @waves[..turns]) { is_as_near(@room, best, goal, pose) }
     }
 
     for done, strip in wave {
-      invariant if best is some(known) { known.is_for(@waves, goal) }
+      invariant if best is some(known) { known.is_for(@room, @waves, goal) }
       invariant every pose: Pose {
         if is_flooded(pose, @waves[..turns]) or is_held(pose, wave[..done]) {
-          is_as_near(best, goal, pose)
+          is_as_near(@room, best, goal, pose)
         }
       }
 
@@ -103,7 +104,7 @@ fn Driving.best_arrival(self, goal: Goal) -> Arrival? {
 
 // Since no route has fewer turns, this one never turns twice in a row, or to the heading it has.
 fn Driving.traced_back(self, arrival: Arrival, goal: Goal) -> List<Pose> {
-  proved require arrival.is_for(@waves, goal)
+  proved require arrival.is_for(@room, @waves, goal)
   claim never panics except ["deep recursion"]
   claim leads_to(@room, @footprint, :driving_only, @start, goal, result)
   claim result[result.size - 1].at == arrival.at
@@ -130,6 +131,7 @@ fn Driving.traced_back(self, arrival: Arrival, goal: Goal) -> List<Pose> {
   spec rest = backward
   push_drive(edit backward, @start.at, at, @start.heading)
   proof drive_leads_on(@room, @footprint, stop, rest, @start.at, at, @start.heading)
+  proof rest_is_route(@room, @footprint, stop, backward)
   backward.reversed()
 }
 

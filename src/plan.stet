@@ -119,7 +119,9 @@ pub fn Plan.impacts(self, changed: Room) -> List<Impact> {
     }
 
     if can_follow(changed, @footprint, @start, route) {
-      found.push(:same_route)
+      proof hidden_goal_is_cut_off(@room, changed, @footprint, @motion, @start, trip.goal, route)
+      is_in_sight = changed.can_see(route[route.size - 1].at, trip.goal.at)
+      found.push(if is_in_sight { :same_route } else { :cut_off })
       continue
     }
 
@@ -178,6 +180,21 @@ pub proof fn buried_goals_are_never_reached(plan: Plan, trip: Trip) {
     not (barrier.west < trip.goal.at.x < barrier.east
       and barrier.south < trip.goal.at.y < barrier.north)
   }
+
+  if trip.route is some(route) {
+    stop = route[route.size - 1]
+    prove plan.room.may_stand(plan.footprint, stop)
+    prove plan.room.may_see(stop.at, trip.goal.at)
+
+    // The line would enter the floor's wall or the obstacle at one of these points.
+    line = Rect.spanning(stop.at, trip.goal.at)
+    prove line.has(plan.room.floor.nearest_to(trip.goal.at))
+    prove every barrier in plan.room.barriers.rects {
+      if barrier.has(trip.goal.at) { barrier.nearest_to(stop.at) == trip.goal.at }
+    } by {
+      prove line.has(barrier.nearest_to(stop.at))
+    }
+  }
 }
 
 // If the program finds a route without sliding, it also finds one when the load may slide.
@@ -208,5 +225,32 @@ proof fn more_barriers_never_help(
     if leads_to(changed, footprint, motion, start, goal, poses) {
       leads_to(room, footprint, motion, start, goal, poses)
     }
+  }
+}
+
+// No nearer stop has a route, and what hides the goal from this one hides it from those behind.
+proof fn hidden_goal_is_cut_off(
+  room: Room,
+  changed: Room,
+  footprint: Footprint,
+  motion: Motion,
+  start: Pose,
+  goal: Goal,
+  route: [Pose],
+) {
+  require changed.has_all_of(room), leads_to(room, footprint, motion, start, goal, route)
+  require ends_nearest(room, footprint, motion, start, goal, route)
+  claim if is_reachable(changed, footprint, motion, start, goal) {
+    changed.may_see(route[route.size - 1].at, goal.at)
+  }
+
+  more_barriers_never_help(room, changed, footprint, motion, start, goal)
+  prove every other: List<Pose> {
+    if leads_to(changed, footprint, motion, start, goal, other) {
+      changed.may_see(route[route.size - 1].at, goal.at)
+    }
+  } by {
+    prove leads_to(room, footprint, motion, start, goal, other)
+    prove Rect.spanning(other[other.size - 1].at, goal.at).has(route[route.size - 1].at)
   }
 }

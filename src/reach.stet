@@ -20,34 +20,49 @@ pub data Goal { at: Point, heading: Heading?, stop_short: Extent = 0 }
 
 pub fn Goal.accepts(self, heading: Heading) -> Bool { @heading is none or @heading == heading }
 
-// Whether the robot may stop like this: the goal is straight ahead of it, and near enough.
-pub spec fn Goal.allows(self, stop: Pose) -> Bool {
+// Whether the robot may stop like this: the goal is straight ahead of it and near enough, with
+// nothing in between.
+pub spec fn Goal.allows(self, room: Room, stop: Pose) -> Bool {
   claim if @stop_short == 0 { result == (stop.at == @at and @accepts(stop.heading)) }
 
   (ahead, leftward) = as_seen(stop.heading, @at.x - stop.at.x, @at.y - stop.at.y)
-  @accepts(stop.heading) and leftward == 0 and 0 <= ahead <= @stop_short
+  @accepts(stop.heading)
+    and leftward == 0
+    and 0 <= ahead <= @stop_short
+    and room.may_see(stop.at, @at)
 }
 
 // The line of points where the robot may stop.
-pub fn Goal.stops(self) -> Rect {
+pub fn Goal.stops(self, room: Room) -> Rect {
   claim every stop: Pose {
-    @allows(stop) == (@accepts(stop.heading) and result.has(stop.at))
+    @allows(room, stop) == (@accepts(stop.heading) and result.has(stop.at))
   }
 
-  here = Rect.spanning(@at, @at)
+  if @stop_short == 0 { return Rect.spanning(@at, @at) }
+
+  // This leaves out the goal's own point, which may be on a wall or on a rack's face.
+  line = Rect.spanning(@behind(1), @behind(@stop_short))
+  blocked_at = room.barriers.meeting(line)
+    .map(i => room.barriers.rects[i].intersection(line).nearest_to(@at).distance_to(@at))
+  farthest = if blocked_at.min() is some(nearest) { nearest - 1 } else { @stop_short }
+  Rect.spanning(@at, @behind(farthest))
+}
+
+// Where the robot is if it stops this far short.
+fn Goal.behind(self, distance: Extent) -> Point {
   match @heading {
-    none => here
-    some(:east) => Rect { ..here, west: @at.x - @stop_short }
-    some(:north) => Rect { ..here, south: @at.y - @stop_short }
-    some(:west) => Rect { ..here, east: @at.x + @stop_short }
-    some(:south) => Rect { ..here, north: @at.y + @stop_short }
+    none => @at
+    some(:east) => Point { ..@at, x: @at.x - distance }
+    some(:north) => Point { ..@at, y: @at.y - distance }
+    some(:west) => Point { ..@at, x: @at.x + distance }
+    some(:south) => Point { ..@at, y: @at.y + distance }
   }
 }
 
 pub spec fn Goal.shortfall(self, stop: Point) -> Int { millimeters_between(stop, @at) }
 
 pub spec fn Goal.is_end_of(self, room: Room, poses: [Pose]) -> Bool {
-  poses.last() is some(end) and @allows(end) and room.may_see(end.at, @at)
+  poses.last() is some(end) and @allows(room, end)
 }
 
 // Whether these poses are a legal route from the start to the goal.
@@ -252,7 +267,8 @@ pub fn Reach.route_to(self, goal: Goal) -> List<Pose>? {
 
   // So the check below always passes. It's cheap, and stays as a last defense for the robot.
   prove leads_to(@room, @footprint, :sliding, @start, goal, poses)
-  is_at_goal = poses.last() is some(end) and goal.stops().has(end.at) and goal.accepts(end.heading)
+  is_at_goal =
+    poses.last() is some(end) and goal.stops(@room).has(end.at) and goal.accepts(end.heading)
   if not (is_at_goal and can_follow(@room, @footprint, @start, poses)) {
     panic("a planned route is clear, and ends at its goal")
   }
@@ -281,18 +297,17 @@ fn Reach.best_area_for(self, goal: Goal) -> Size? {
   claim if result is some(area) {
     area < @areas.size
       and @visits[area] is not none
-      and @areas[area].rect.meets(goal.stops())
-      and goal.accepts(@areas[area].heading)
+      and goal.allows(@room, @areas[area].nearest_to(goal.at))
   }
 
   claim every pose: Pose {
-    if goal.allows(pose) and is_visited(@areas, @visits, pose) {
+    if goal.allows(@room, pose) and is_visited(@areas, @visits, pose) {
       result is some(area)
         and goal.shortfall(@areas[area].rect.nearest_to(goal.at)) <= goal.shortfall(pose.at)
     }
   }
 
-  candidates = @index.meeting(goal.stops())
+  candidates = @index.meeting(goal.stops(@room))
     .filter(area => @visits[area] is not none and goal.accepts(@areas[area].heading))
   candidates.min_by(area => {
     stop = @areas[area].nearest_to(goal.at)

@@ -152,7 +152,7 @@ fn why_unreachable(plan: Plan, goal: Goal, by_sliding: Reach?) -> Reason {
   spec can_slide = is_reachable(plan.room, plan.footprint, :sliding, plan.start, goal)
   spec can_start = plan.room.may_stand(plan.footprint, plan.start)
   spec can_end = any stop: Pose {
-    goal.allows(stop) and plan.room.may_stand(plan.footprint, stop)
+    goal.allows(plan.room, stop) and plan.room.may_stand(plan.footprint, stop)
   }
 
   claim match result {
@@ -162,8 +162,9 @@ fn why_unreachable(plan: Plan, goal: Goal, by_sliding: Reach?) -> Reason {
     :only_by_sliding => by_sliding is some(reach) and reach.gets_to(goal)
   }
 
+  stops = goal.stops(plan.room)
   fits_there = Heading.all.any(heading => {
-    goal.accepts(heading) and fits_somewhere(plan.room, plan.footprint, heading, goal.stops())
+    goal.accepts(heading) and fits_somewhere(plan.room, plan.footprint, heading, stops)
   })
 
   if not plan.room.can_stand(plan.footprint, plan.start) {

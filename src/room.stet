@@ -63,6 +63,7 @@ pub spec fn Room.may_turn(self, circle: Circle, at: Point) -> Bool {
 
 // Whether nothing touches the line from `from` to `to`, which runs along an axis, except at `to`.
 pub spec fn Room.may_see(self, from: Point, to: Point) -> Bool {
+  opaque
   every at: Point {
     if Rect.spanning(from, to).has(at) and at != to {
       every barrier in @barriers.rects { not barrier.has(at) }
@@ -99,6 +100,18 @@ pub fn Room.can_stand(self, footprint: Footprint, pose: Pose) -> Bool {
   claim result == @may_stand(footprint, pose)
 
   @is_clear_along(footprint, pose.heading, Rect.spanning(pose.at, pose.at))
+}
+
+pub fn Room.can_see(self, from: Point, to: Point) -> Bool {
+  claim result == @may_see(from, to)
+
+  // A barrier that touches the line does so first at its point that's nearest to `from`.
+  line = Rect.spanning(from, to)
+  prove every barrier in @barriers.rects {
+    if barrier.meets(line) { line.has(barrier.nearest_to(from)) }
+  }
+
+  @barriers.meeting(line).all(i => @barriers.rects[i].nearest_to(from) == to)
 }
 
 pub fn Room.can_turn(self, circle: Circle, at: Point) -> Bool {

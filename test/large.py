@@ -60,15 +60,25 @@ def make_layout():
             block(x - 1300, y + side, x + 1300, y + side),
         ]
 
-    # These allow any stop on the floor. They're in a rack, or 100 km past the end of an aisle.
+    # These have the largest allowance, but they're in a rack, or 100 km past the end of an aisle.
     for number in range(60):
         (x, y), quarters = crossing(), rng.randrange(4)
         dx, dy = FORWARD[quarters]
         x, y = (x + PITCH // 2, y + PITCH // 2) if number % 2 else (x + dx * 10**8, y + dy * 10**8)
         stations.append({"name": f"d{number}", "x": x, "y": y, "heading": HEADINGS[quarters], "stop_short": 10**9})
 
-    # The same for the two stations that the first proposal cuts off, which only moves these stops.
+    # Nor does it save the two stations that the first proposal cuts off.
     stations += [{**station, "name": station["name"] + " or before", "stop_short": 10**9} for station in stations[:2]]
+
+    # These can be reached by stopping short. They're on the wall at an aisle's end, or on the face
+    # of a rack or of a proposed obstacle.
+    for number in range(30):
+        (x, y), quarters = crossing(), rng.randrange(4)
+        x, y = [((SIDE + 1) * PITCH, y), (x, (SIDE + 1) * PITCH), (0, y), (x, 0)][quarters]
+        stations.append({"name": f"w{number}", "x": x, "y": y, "heading": HEADINGS[quarters], "stop_short": 10**9})
+    for number, rack in enumerate(rng.sample(racks, 30) + [proposal["obstacles"][0] for proposal in proposals]):
+        x, y = rack["west"], (rack["south"] + rack["north"]) // 2
+        stations.append({"name": f"f{number}", "x": x, "y": y, "heading": "east", "stop_short": 10**9})
 
     loads = [
         {"name": "empty", "front": 500, "back": 500, "left": 400, "right": 400},
@@ -164,6 +174,12 @@ class Robot:
             first, last = behind(*self.floor)
             first, last = max(first, 0), min(last, allowed)
             path = line(first, last)
+
+            # The stops end before the first thing that's on the line, other than at the station.
+            for near, far in [behind(*rack) for rack in self.near(*path) if meets(path, rack)]:
+                if far > 0:
+                    last = min(last, max(near - 1, 0))
+
             blocked = [behind(*area) for area in self.forbidden(heading, path) if meets(path, area)]
             for short, _ in gaps(first, last, blocked):
                 yield short, {"x": x - dx * short, "y": y - dy * short, "heading": heading}
@@ -387,7 +403,7 @@ def check_load(lines, layout, load, by_sliding):
 def check_impacts(lines, layout, load, reached, proposed):
     robot, title, lost_count = Robot(layout, load, proposed), lines.popleft(), 0
     for station, route in reached:
-        if robot.can_drive(route):
+        if robot.can_drive(route) and any(pose_at(stop) == route[-1] for _, stop in robot.stops(station)):
             continue
         if lines[0] == f"    {station['name']}: cut off":
             lines.popleft()
@@ -422,7 +438,7 @@ layout = make_layout()
 with open("large.json", "w") as file:
     json.dump(layout, file)
 report = subprocess.run([os.environ["PROGRAM"], "large.json"], check=True, stdout=subprocess.PIPE, text=True).stdout
-assert "Load empty: reaches 262 of 262 stations" in report
+assert "Load empty: reaches 266 of 326 stations" in report
 for words in ["s0: cut off", "s1: cut off", "by another route", "no room to turn", "doesn't fit there", "has no route",
               "only by sliding", "mm short, with", "mm short, by another route"]:
     assert words in report, words

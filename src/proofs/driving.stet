@@ -23,16 +23,16 @@ proof fn flood_is_complete(room: Room, footprint: Footprint, start: Pose, waves:
   }
 }
 
-spec fn Arrival.is_for(self, waves: [List<Strip>], goal: Goal) -> Bool {
+spec fn Arrival.is_for(self, room: Room, waves: [List<Strip>], goal: Goal) -> Bool {
   @turns < waves.size
     and waves[@turns].has(@strip)
     and @strip.rect().has(@at)
-    and goal.allows(Pose { at: @at, heading: @strip.heading })
+    and goal.allows(room, Pose { at: @at, heading: @strip.heading })
 }
 
 // If the robot may stop at `pose`, there's an arrival that's at least as near to the goal.
-spec fn is_as_near(arrival: Arrival?, goal: Goal, pose: Pose) -> Bool {
-  not goal.allows(pose)
+spec fn is_as_near(room: Room, arrival: Arrival?, goal: Goal, pose: Pose) -> Bool {
+  not goal.allows(room, pose)
     or (arrival is some(known) and goal.shortfall(known.at) <= goal.shortfall(pose.at))
 }
 
@@ -122,4 +122,10 @@ proof fn drive_leads_on(
     can_drive(room, footprint, from, to, heading)
   require backward.size > 0 or goal.accepts(heading)
   claim is_rest(room, footprint, goal, with_drive(backward, from, to, heading))
+}
+
+proof fn rest_is_route(room: Room, footprint: Footprint, goal: Goal, backward: [Pose]) {
+  require is_rest(room, footprint, goal, backward)
+  claim is_route(room, footprint, backward[backward.size - 1], backward.reversed())
+  claim never_slides(backward.reversed())
 }
