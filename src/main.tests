@@ -109,6 +109,14 @@ test "a wrong stop_short is a mistake in the layout" with scenarios {
   })
 }
 
+test "prints the expected reports when a proposal takes the room to turn" with scenarios {
+  name = each("crate-by-a-dock", "touching-the-circle", "no-room-at-the-stop")
+  with_tool(() => {
+    expect run_command("", input: case_file("{name}.json"))
+      == CommandResult { stdout: case_file("{name}.txt") }
+  })
+}
+
 const drawing_count = 200
 
 test "every line of a drawn layout's report agrees with the model" with scenarios {
