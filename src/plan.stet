@@ -1,10 +1,11 @@
 // One load's routes to the stations, and what new obstacles would do to them.
+import ./circle { Circle }
 import ./driving { Driving }
 import ./geometry { Rect, are_in_range }
 import ./reach { Goal, Reach, ends_nearest, is_reachable, leads_to }
 import ./robot { Footprint, Motion, Pose }
 import ./room { Room }
-import ./route { can_follow }
+import ./route { can_follow, is_route }
 
 // A goal, and the route that leads there today, if there is one.
 pub data Trip { goal: Goal, route: List<Pose>? }
@@ -98,6 +99,25 @@ pub spec fn Plan.is_impact(self, changed: Room, trip: Trip, impact: Impact) -> B
       and ends_nearest(changed, @footprint, @motion, @start, trip.goal, detour)
     :cut_off => was_reachable and not is_still_reachable
   }
+}
+
+// Whether the robot has room to turn at the end of today's route, but none at the end of `after`.
+pub spec fn Plan.takes_room_to_turn(self, changed: Room, trip: Trip, after: [Pose]) -> Bool {
+  trip.route is some(route)
+    and may_turn_after(@room, @footprint, route)
+    and not may_turn_after(changed, @footprint, after)
+}
+
+spec fn may_turn_after(room: Room, footprint: Footprint, route: [Pose]) -> Bool {
+  route.last() is some(stop) and room.may_turn(Circle.around(footprint), stop.at)
+}
+
+// Whether the new obstacles cut the goal off, block its route or take its room to turn.
+pub spec fn Plan.is_harmed(self, changed: Room, trip: Trip) -> Bool {
+  trip.route is some(route)
+    and (not is_reachable(changed, @footprint, @motion, @start, trip.goal)
+      or not is_route(changed, @footprint, @start, route)
+      or @takes_room_to_turn(changed, trip, route))
 }
 
 // The impact on each trip, where `changed` is this plan's room with new obstacles in it.

@@ -3,7 +3,7 @@ import ./circle { Circle }
 import ./free_areas { fits_somewhere }
 import ./geometry { Point, Rect, are_in_range }
 import ./layout { Block, Layout, Load }
-import ./plan { Plan }
+import ./plan { Impact, Plan, Trip }
 import ./reach { Goal, Reach, is_reachable }
 import ./robot { Heading, Pose }
 import ./room { Room, walls }
@@ -109,21 +109,27 @@ fn impact_lines(layout: Layout, plans: [Plan], added: [Block]) -> Text {
     lost_count = found.count(impact => impact is :cut_off)
     text.add("  Load {load.name}: loses {station_count(lost_count)}\n")
     for i, impact in found {
-      name = layout.stations[i].name
-      match impact {
-        :already_unreachable | :same_route => {}
-        :cut_off => text.add("    {name}: cut off\n")
-        :detour(route) => {
-          proof route_is_in_range(changed, plan.footprint, route)
-          short = shortfall(route, plan.trips[i].goal)
-          text.add("    {name}: still reachable{short}, by another route\n")
-          text.add(directions(route, "      "))
-        }
-      }
+      text.add(station_lines(layout.stations[i].name, plan, changed, plan.trips[i], impact))
     }
   }
 
   text
+}
+
+// What a proposal's section says about one station.
+fn station_lines(name: Str, plan: Plan, changed: Room, trip: Trip, impact: Impact) -> Text {
+  proved require plan.trips.has(trip), plan.is_impact(changed, trip, impact)
+  claim (result.size > 0) == plan.is_harmed(changed, trip)
+
+  match impact {
+    :already_unreachable | :same_route => ""
+    :cut_off => "    {name}: cut off\n"
+    :detour(route) => {
+      proof route_is_in_range(changed, plan.footprint, route)
+      "    {name}: still reachable{shortfall(route, trip.goal)}, by another route\n"
+        + directions(route, "      ")
+    }
+  }
 }
 
 // How far from the goal the route ends, or nothing if it gets all the way.

@@ -103,6 +103,7 @@ fn Reader.expect_impacts(
   routes: Routes,
   added: [Rect],
 ) {
+  today = Model.new(drawing.floor, drawing.obstacles, load.footprint)
   model = Model.new(drawing.floor, drawing.obstacles + added, load.footprint)
   travel = Travel.new(model, drawing.start, load)
   reachable = travel.reachable
@@ -119,10 +120,15 @@ fn Reader.expect_impacts(
       continue
     }
 
+    old_stop = route[route.size - 1].at
+    loses_room = today.has_room_to_turn(old_stop) and not model.has_room_to_turn(stop)
+    line = "    {station.name}: still reachable{short(station, stop)}"
+    ending = if loses_room { ", but loses its room to turn" } else { "" }
     if model.is_clear(route) {
-      expect route[route.size - 1].at == stop
+      expect old_stop == stop
+      if loses_room { @expect_line(line + ending) }
     } else {
-      @expect_line("    {station.name}: still reachable{short(station, stop)}, by another route")
+      @expect_line("{line}, by another route{ending}")
       _ = @expect_route("      ", model, travel, drawing.start, station, stop)
     }
   }
