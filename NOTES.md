@@ -22,6 +22,8 @@ None.
 10. A station without `stop_short`, or with 0, is reported as if there were no such field.
 11. The robot never counts as reaching a station with an obstacle or a wall on the line between
     them. The station's own point isn't part of that line.
+12. A proposal lists exactly the stations that it cuts off, whose route it blocks, or whose room to
+    turn it takes.
 
 ## Other rules
 - `stop_short` is a whole number from 0 to a billion, on a station with a heading. Anything else,
@@ -48,8 +50,6 @@ None.
   needs all of it, as a half turn does.
 - Obstacles may overlap, lie outside the floor, or be as thin as a line. A start or a station that's
   outside the floor or in an obstacle isn't a mistake in the layout: the load just doesn't fit there.
-- A proposal lists only the stations that it cuts off, and those whose printed route it blocks,
-  which get a new route.
 - "All proposals together" is printed only if there are two or more.
 - Loads, stations and proposals are reported in the layout's order. Their names have to differ
   within each list, and can't be blank, begin with a space or have control characters.

@@ -47,6 +47,18 @@ slides and however wide the floor is, and as long again for each proposal that b
 load's routes. Each printed route adds about a millisecond. A load that's many racks long takes
 longer.
 
+### What a proposal lists
+For each load, a proposal lists the stations that it cuts off, those whose route it blocks, which
+get a new route, and those whose room to turn it takes:
+
+    Load pipes: loses 1 station
+      door: cut off
+      dock: still reachable, but loses its room to turn
+
+A station loses its room to turn if it has some today, and is still reachable but has none where the
+robot then stops. **"Loses N stations" counts only those that are cut off,** so read the lines below
+it too.
+
 ### A robot that can't slide
 Give its load `"slides": false`. One layout may mix both kinds, as
 [test/cases/both-kinds.json](test/cases/both-kinds.json) does:
@@ -125,6 +137,10 @@ tested, and so is putting the results into words.
 - Adding obstacles never makes another station reachable.
 - New obstacles are found to cut off exactly the stations that have a route without them, and none
   with them. Any other station gets a new route if, and only if, they block the one that it had.
+- Room to turn is found just where the circle is clear at the route's end. It's found to be lost
+  exactly when it's there today, and isn't at the stop with the new obstacles in place.
+- A station gets a line under a proposal if, and only if, it's cut off, its route is blocked or it
+  loses its room to turn. What that line says is only tested.
 - Each load's results are worked out for that load, with its way of moving, with the layout's
   floor, start and stations, and with all of its obstacles and no others.
 - A move's direction, such as forward or left, is right for the way that the robot faces.
@@ -138,8 +154,8 @@ The proofs take Stet's own libraries, such as its sorting, to work as they say.
 - Reading the layout, and handing the planner each edge, extent, position, heading and `stop_short`
   as you wrote it.
 - The exit codes.
-- Putting the results into words: the names, counts, order and numbers in the report, its "room to
-  turn there" and "mm short", and which obstacles are tried under each proposal's title.
+- Putting the results into words: the names, counts, order and numbers in the report, its words for
+  room to turn and "mm short", and which obstacles are tried under each proposal's title.
 - That a `stop_short` of 0 gives the same report as none.
 - Whether a heading is the one that a station asks for. The proofs use the program's own test of it.
 - That routes are short, and that those which may slide have no needless steps. Only a few examples
@@ -151,8 +167,8 @@ The proofs take Stet's own libraries, such as its sorting, to work as they say.
 
 Two tests check every line of a report, and drive each route as it's worded:
 - src/main.tests runs the command on 200 small layouts that are drawn at random, on 400 with both
-  kinds of load, and on 400 that also allow stopping short, and compares it with a model that tries
-  every millimeter.
+  kinds of load, on 400 that also allow stopping short, and on 1,000 with a post proposed near each
+  station. It compares each report with a model that tries every millimeter.
 - test/large.py runs it on 10,000 racks with both kinds of load and the largest allowance. It floods
   the floor from each station that's called unreachable or cut off, and from each nearer stop that
   was passed over.

@@ -71,6 +71,17 @@ pub fn Drawing.with_allowances(self, edit rng: random.Rng) -> Drawing {
   Drawing { ..self, stations }
 }
 
+// The same layout, whose proposals are each a post near one of the stations.
+pub fn Drawing.with_posts(self, edit rng: random.Rng) -> Drawing {
+  var proposals = List<DrawnProposal>()
+  for station in @stations {
+    (x, y) = (station.at.x + rng.below(7) - 3, station.at.y + rng.below(7) - 3)
+    proposals.push(DrawnProposal { name: "by {station.name}", obstacles: [rect(x, y, x, y)] })
+  }
+
+  Drawing { ..self, proposals }
+}
+
 // Most are well inside the floor, but some are on a wall or beyond it.
 fn random_point(edit rng: random.Rng, floor: Rect) -> Point {
   margin = if rng.below(5) == 0 { -3 } else { 3 }

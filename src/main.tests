@@ -2,7 +2,7 @@
 import random
 import tasks
 import server/scenarios { CommandResult, run_command, start_command }
-import ./drawings { random_drawing }
+import ./drawings { Drawing, random_drawing }
 import ./report_model { expect_report }
 
 const example: Str = embed "../examples/warehouse.json"
@@ -185,6 +185,31 @@ test "the drawn allowances give every kind of line that they can, many times" {
     "cut off",
   ] {
     expect printed.count(words) >= 30
+  }
+}
+
+fn crowded_drawing(seed: Int) -> Drawing {
+  var rng = random.new(seed)
+  random_drawing(edit rng).with_both_kinds().with_allowances(edit rng).with_posts(edit rng)
+}
+
+test "every line agrees with the model when a post is proposed near each station" with scenarios {
+  drawing = crowded_drawing(each(0..5 * drawing_count))
+  with_tool(() => {
+    outcome = run_command("", input: drawing.json())
+    expect outcome.exit_code == 0 and outcome.stderr == ""
+    expect_report(drawing, outcome.stdout)
+  })
+}
+
+test "the drawn posts take the room to turn in every way that they can, many times" {
+  var printed = ""
+  for seed in 0..5 * drawing_count {
+    printed.add(report.report(layout.parse(crowded_drawing(seed).json())))
+  }
+
+  for words in ["reachable", "short", "reachable, by another route", "short, by another route"] {
+    expect printed.count("{words}, but loses its room to turn\n") >= 30
   }
 }
 

@@ -5,10 +5,11 @@ import ./geometry { Rect, are_in_range }
 import ./reach { Goal, Reach, ends_nearest, is_reachable, leads_to }
 import ./robot { Footprint, Motion, Pose }
 import ./room { Room }
-import ./route { can_follow, is_route }
+import ./route { can_follow, is_route, route_is_in_range }
 
-// A goal, and the route that leads there today, if there is one.
-pub data Trip { goal: Goal, route: List<Pose>? }
+// A goal, and the route that leads there today, if there is one, with or without room to turn at
+// its end.
+pub data Trip { goal: Goal, route: List<Pose>?, has_room_to_turn: Bool }
 
 pub type Plan {
   pub readonly room: Room,
@@ -29,6 +30,7 @@ pub spec fn is_right(
   match trip.route {
     some(route) => leads_to(room, footprint, motion, start, trip.goal, route)
       and ends_nearest(room, footprint, motion, start, trip.goal, route)
+      and trip.has_room_to_turn == may_turn_after(room, footprint, route)
     none => not is_reachable(room, footprint, motion, start, trip.goal)
   }
 }
@@ -46,13 +48,25 @@ pub fn Plan.new(
   claim every i in 0..goals.size { result.trips[i].goal == goals[i] }
 
   search = Search.explore(room, footprint, motion, start)
-  Plan {
-    room,
-    footprint,
-    motion,
-    start,
-    trips: goals.map(goal => Trip { goal, route: search.route_to(goal) }),
-  }
+  trips = goals.map(goal => {
+    route = search.route_to(goal)
+    has_room_to_turn = route is some(poses) and can_turn_after(room, footprint, poses)
+    Trip { goal, route, has_room_to_turn }
+  })
+
+  Plan { room, footprint, motion, start, trips }
+}
+
+spec fn may_turn_after(room: Room, footprint: Footprint, route: [Pose]) -> Bool {
+  route.last() is some(stop) and room.may_turn(Circle.around(footprint), stop.at)
+}
+
+fn can_turn_after(room: Room, footprint: Footprint, route: [Pose]) -> Bool {
+  proved require route.size > 0, is_route(room, footprint, route[0], route)
+  claim result == may_turn_after(room, footprint, route)
+
+  proof route_is_in_range(room, footprint, route)
+  room.can_turn(Circle.around(footprint), route[route.size - 1].at)
 }
 
 // Each way of moving has its own search.
@@ -81,35 +95,37 @@ fn Search.route_to(self, goal: Goal) -> List<Pose>? {
   }
 }
 
-pub type Impact = already_unreachable | same_route | detour(List<Pose>) | cut_off
+pub type Impact =
+  | already_unreachable
+  | same_route(loses_room_to_turn: Bool)
+  | detour(route: List<Pose>, loses_room_to_turn: Bool)
+  | cut_off
 
 pub spec fn Plan.is_impact(self, changed: Room, trip: Trip, impact: Impact) -> Bool {
   was_reachable = is_reachable(@room, @footprint, @motion, @start, trip.goal)
   is_still_reachable = is_reachable(changed, @footprint, @motion, @start, trip.goal)
   match impact {
     :already_unreachable => not was_reachable and not is_still_reachable
-    :same_route => was_reachable
+    :same_route(loses_room) => was_reachable
       and trip.route is some(route)
       and leads_to(changed, @footprint, @motion, @start, trip.goal, route)
       and ends_nearest(changed, @footprint, @motion, @start, trip.goal, route)
-    :detour(detour) => was_reachable
+      and loses_room == @takes_room_to_turn(changed, trip, route)
+    :detour(detour, loses_room) => was_reachable
       and trip.route is some(route)
-      and not leads_to(changed, @footprint, @motion, @start, trip.goal, route)
+      and not is_route(changed, @footprint, @start, route)
       and leads_to(changed, @footprint, @motion, @start, trip.goal, detour)
       and ends_nearest(changed, @footprint, @motion, @start, trip.goal, detour)
+      and loses_room == @takes_room_to_turn(changed, trip, detour)
     :cut_off => was_reachable and not is_still_reachable
   }
 }
 
 // Whether the robot has room to turn at the end of today's route, but none at the end of `after`.
-pub spec fn Plan.takes_room_to_turn(self, changed: Room, trip: Trip, after: [Pose]) -> Bool {
+spec fn Plan.takes_room_to_turn(self, changed: Room, trip: Trip, after: [Pose]) -> Bool {
   trip.route is some(route)
     and may_turn_after(@room, @footprint, route)
     and not may_turn_after(changed, @footprint, after)
-}
-
-spec fn may_turn_after(room: Room, footprint: Footprint, route: [Pose]) -> Bool {
-  route.last() is some(stop) and room.may_turn(Circle.around(footprint), stop.at)
 }
 
 // Whether the new obstacles cut the goal off, block its route or take its room to turn.
@@ -140,8 +156,14 @@ pub fn Plan.impacts(self, changed: Room) -> List<Impact> {
 
     if can_follow(changed, @footprint, @start, route) {
       proof hidden_goal_is_cut_off(@room, changed, @footprint, @motion, @start, trip.goal, route)
-      is_in_sight = changed.can_see(route[route.size - 1].at, trip.goal.at)
-      found.push(if is_in_sight { :same_route } else { :cut_off })
+      found.push(
+        if changed.can_see(route[route.size - 1].at, trip.goal.at) {
+          :same_route(trip.has_room_to_turn and not can_turn_after(changed, @footprint, route))
+        } else {
+          :cut_off
+        }
+      )
+
       continue
     }
 
@@ -149,7 +171,13 @@ pub fn Plan.impacts(self, changed: Room) -> List<Impact> {
       search = Search.explore(changed, @footprint, @motion, @start)
     }
 
-    found.push(if search?.route_to(trip.goal) is some(detour) { :detour(detour) } else { :cut_off })
+    found.push(
+      if search?.route_to(trip.goal) is some(detour) {
+        :detour(detour, trip.has_room_to_turn and not can_turn_after(changed, @footprint, detour))
+      } else {
+        :cut_off
+      }
+    )
   }
 
   found

@@ -26,8 +26,8 @@ test "a post cuts off what the model loses, and opens nothing" {
     match impact {
       :already_unreachable => expect after.route_to(goals[i]) is none
       :cut_off => expect not reachable.has(target)
-      :same_route => model.expect_clear(plan.trips[i].route else [])
-      :detour(route) => {
+      :same_route(_) => model.expect_clear(plan.trips[i].route else [])
+      :detour(route, _) => {
         expect not model.is_clear(plan.trips[i].route else [])
         expect route.first() == scene.start and route.last() == target
         model.expect_clear(route)

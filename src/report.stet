@@ -1,5 +1,4 @@
 // Words the results for a reader.
-import ./circle { Circle }
 import ./free_areas { fits_somewhere }
 import ./geometry { Point, Rect, are_in_range }
 import ./layout { Block, Layout, Load }
@@ -84,9 +83,7 @@ fn load_section(layout: Layout, load: Load, plan: Plan) -> Text {
     name = layout.stations[i].name
     if trip.route is some(route) {
       proof route_is_in_range(plan.room, plan.footprint, route)
-      stop = route[route.size - 1].at
-      can_turn = plan.room.can_turn(Circle.around(plan.footprint), stop)
-      turning = if can_turn { "room to turn" } else { "no room to turn" }
+      turning = if trip.has_room_to_turn { "room to turn" } else { "no room to turn" }
       text.add("  {name}: reachable{shortfall(route, trip.goal)}, with {turning} there\n")
       text.add(directions(route, "    "))
     } else {
@@ -121,12 +118,19 @@ fn station_lines(name: Str, plan: Plan, changed: Room, trip: Trip, impact: Impac
   proved require plan.trips.has(trip), plan.is_impact(changed, trip, impact)
   claim (result.size > 0) == plan.is_harmed(changed, trip)
 
+  no_room = ", but loses its room to turn"
   match impact {
-    :already_unreachable | :same_route => ""
+    :already_unreachable | :same_route(false) => ""
     :cut_off => "    {name}: cut off\n"
-    :detour(route) => {
+    :same_route(true) => {
+      route = trip.route else panic("a route that stays was there before")
       proof route_is_in_range(changed, plan.footprint, route)
-      "    {name}: still reachable{shortfall(route, trip.goal)}, by another route\n"
+      "    {name}: still reachable{shortfall(route, trip.goal)}{no_room}\n"
+    }
+    :detour(route, loses_room) => {
+      proof route_is_in_range(changed, plan.footprint, route)
+      ending = if loses_room { no_room } else { "" }
+      "    {name}: still reachable{shortfall(route, trip.goal)}, by another route{ending}\n"
         + directions(route, "      ")
     }
   }

@@ -80,6 +80,10 @@ def make_layout():
         x, y = rack["west"], (rack["south"] + rack["north"]) // 2
         stations.append({"name": f"f{number}", "x": x, "y": y, "heading": "east", "stop_short": 10**9})
 
+    # This post is near enough to a station to keep a load from turning, but not from standing there.
+    x, y = stations[2]["x"] + 450, stations[2]["y"] + 450
+    proposals[1]["obstacles"].append(block(x, y, x, y))
+
     loads = [
         {"name": "empty", "front": 500, "back": 500, "left": 400, "right": 400},
         {"name": "pallet", "front": 1200, "back": 500, "left": 600, "right": 550},
@@ -337,6 +341,10 @@ def counted(count):
     return "1 station" if count == 1 else f"{count} stations"
 
 
+def short_words(short):
+    return f" {short} mm short" if short else ""
+
+
 def expect_line(lines, expected):
     line = lines.popleft()
     assert line == expected, f"expected {expected!r}, but got {line!r}"
@@ -347,7 +355,7 @@ def read_stop(line, robot, station):
     said = re.search(r" (\d+) mm short", line)
     for short, stop in robot.stops(station):
         if short == (int(said[1]) if said else 0):
-            return stop, f" {short} mm short" if short else ""
+            return stop, short_words(short)
         assert robot.is_shut_off(stop), (line, stop)
     raise AssertionError(f"{line!r} isn't an allowed stop")
 
@@ -402,16 +410,25 @@ def check_load(lines, layout, load, by_sliding):
 
 def check_impacts(lines, layout, load, reached, proposed):
     robot, title, lost_count = Robot(layout, load, proposed), lines.popleft(), 0
+    today = Robot(layout, load, [])
+
+    def ending(before, after):
+        is_lost = today.can_turn(*before[:2]) and not robot.can_turn(*after[:2])
+        return ", but loses its room to turn" if is_lost else ""
+
     for station, route in reached:
         if robot.can_drive(route) and any(pose_at(stop) == route[-1] for _, stop in robot.stops(station)):
-            continue
-        if lines[0] == f"    {station['name']}: cut off":
+            if lost := ending(route[-1], route[-1]):
+                short = abs(station["x"] - route[-1][0]) + abs(station["y"] - route[-1][1])
+                expect_line(lines, f"    {station['name']}: still reachable{short_words(short)}{lost}")
+        elif lines[0] == f"    {station['name']}: cut off":
             lines.popleft()
             assert all(robot.is_shut_off(stop) for _, stop in robot.stops(station)), station
             lost_count += 1
         else:
             stop, short = read_stop(lines[0], robot, station)
-            expect_line(lines, f"    {station['name']}: still reachable{short}, by another route")
+            lost = ending(route[-1], pose_at(stop))
+            expect_line(lines, f"    {station['name']}: still reachable{short}, by another route{lost}")
             read_route(lines, "      ", robot, stop)
     assert title == f"  Load {load['name']}: loses {counted(lost_count)}"
 
@@ -440,7 +457,8 @@ with open("large.json", "w") as file:
 report = subprocess.run([os.environ["PROGRAM"], "large.json"], check=True, stdout=subprocess.PIPE, text=True).stdout
 assert "Load empty: reaches 266 of 326 stations" in report
 for words in ["s0: cut off", "s1: cut off", "by another route", "no room to turn", "doesn't fit there", "has no route",
-              "only by sliding", "mm short, with", "mm short, by another route"]:
+              "only by sliding", "mm short, with", "mm short, by another route", "reachable, but loses its room",
+              "route, but loses its room"]:
     assert words in report, words
 check_report(layout, report)
 
