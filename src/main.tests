@@ -117,6 +117,13 @@ test "prints the expected reports when a proposal takes the room to turn" with s
   })
 }
 
+test "points out each proposed obstacle that's outside the floor" with scenarios {
+  with_tool(() => {
+    expect run_command("", input: case_file("outside-the-floor.json"))
+      == CommandResult { stdout: case_file("outside-the-floor.txt") }
+  })
+}
+
 const drawing_count = 200
 
 test "every line of a drawn layout's report agrees with the model" with scenarios {
