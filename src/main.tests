@@ -253,6 +253,7 @@ test "the drawn layouts give every kind of line, many times" {
     "has no route",
     "cut off",
     "by another route",
+    "is outside the floor",
     "All proposals together",
     "turn to face",
     "drive forward",

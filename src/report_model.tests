@@ -4,6 +4,7 @@ import ./drawings { Drawing, DrawnLoad, DrawnStation }
 import ./geometry { Point, Rect }
 import ./model { Model }
 import ./robot { Heading, Pose }
+import ./samples { points_of }
 
 // The route that was printed to each station, if any.
 type Routes = List<List<Pose>?>
@@ -13,9 +14,16 @@ pub fn expect_report(drawing: Drawing, report: Str) {
   var routes = List<Routes>()
   for load in drawing.loads { routes.push(reader.expect_load(drawing, load)) }
 
+  floor_points = Set.of(points_of(drawing.floor))
   var all_added = List<Rect>()
   for proposal in drawing.proposals {
     reader.expect_title("Proposal {proposal.name}:")
+    for i, obstacle in proposal.obstacles {
+      if not points_of(obstacle).any(point => floor_points.has(point)) {
+        reader.expect_line("  obstacle {i + 1} is outside the floor")
+      }
+    }
+
     for i, load in drawing.loads {
       reader.expect_impacts(drawing, load, routes[i], proposal.obstacles)
     }
