@@ -50,7 +50,8 @@ None.
   needs all of it, as a half turn does.
 - Obstacles may overlap, lie outside the floor, or be as thin as a line. A start or a station that's
   outside the floor or in an obstacle isn't a mistake in the layout: the load just doesn't fit there.
-- "All proposals together" is printed only if there are two or more.
+- "All proposals together" is printed only if there are two or more. It doesn't repeat the warnings
+  for obstacles outside the floor, and present obstacles get none.
 - Loads, stations and proposals are reported in the layout's order. Their names have to differ
   within each list, and can't be blank, begin with a space or have control characters.
 - Names are printed without quotes. A layout may have no loads.

@@ -59,6 +59,10 @@ A station loses its room to turn if it has some today, and is still reachable bu
 robot then stops. **"Loses N stations" counts only those that are cut off,** so read the lines below
 it too.
 
+A proposed obstacle that shares no point with the floor or its walls is probably mistyped. It gets a
+line such as `obstacle 1 is outside the floor` under its proposal's title, by its place in that
+proposal's list. That's only a warning, and doesn't change the exit code.
+
 ### A robot that can't slide
 Give its load `"slides": false`. One layout may mix both kinds, as
 [test/cases/both-kinds.json](test/cases/both-kinds.json) does:
@@ -156,6 +160,7 @@ The proofs take Stet's own libraries, such as its sorting, to work as they say.
 - The exit codes.
 - Putting the results into words: the names, counts, order and numbers in the report, its words for
   room to turn and "mm short", and which obstacles are tried under each proposal's title.
+- Pointing out the proposed obstacles that are outside the floor.
 - That a `stop_short` of 0 gives the same report as none.
 - Whether a heading is the one that a station asks for. The proofs use the program's own test of it.
 - That routes are short, and that those which may slide have no needless steps. Only a few examples

@@ -26,7 +26,8 @@ pub fn report(layout: Layout) -> Text {
   for i, load in layout.loads { sections.push(load_section(layout, load, plans[i])) }
 
   for proposal in layout.proposals {
-    sections.push("Proposal {proposal.name}:\n" + impact_lines(layout, plans, proposal.obstacles))
+    title = "Proposal {proposal.name}:\n" + outside_lines(room.floor, proposal.obstacles)
+    sections.push(title + impact_lines(layout, plans, proposal.obstacles))
   }
 
   // Two obstacles that are harmless alone may close both ways to a station.
@@ -89,6 +90,16 @@ fn load_section(layout: Layout, load: Load, plan: Plan) -> Text {
     } else {
       text.add("  {name}: unreachable, {why_unreachable(plan, trip.goal, by_sliding).words}\n")
     }
+  }
+
+  text
+}
+
+// An obstacle that misses the floor is probably mistyped, and would otherwise look harmless.
+fn outside_lines(floor: Rect, added: [Block]) -> Text {
+  var text = ""
+  for i, block in added {
+    if not block.rect().meets(floor) { text.add("  obstacle {i + 1} is outside the floor\n") }
   }
 
   text
