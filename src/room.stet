@@ -105,6 +105,8 @@ pub fn Room.can_stand(self, footprint: Footprint, pose: Pose) -> Bool {
 pub fn Room.can_see(self, from: Point, to: Point) -> Bool {
   claim result == @may_see(from, to)
 
+  if from == to { return true }
+
   // A barrier that touches the line does so first at its point that's nearest to `from`.
   line = Rect.spanning(from, to)
   prove every barrier in @barriers.rects {
