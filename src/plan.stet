@@ -239,8 +239,6 @@ pub proof fn buried_goals_are_never_reached(plan: Plan, trip: Trip) {
     prove line.has(plan.room.floor.nearest_to(trip.goal.at))
     prove every barrier in plan.room.barriers.rects {
       if barrier.has(trip.goal.at) { barrier.nearest_to(stop.at) == trip.goal.at }
-    } by {
-      prove line.has(barrier.nearest_to(stop.at))
     }
   }
 }
@@ -298,7 +296,6 @@ proof fn hidden_goal_is_cut_off(
       changed.may_see(route[route.size - 1].at, goal.at)
     }
   } by {
-    prove leads_to(room, footprint, motion, start, goal, other)
     prove Rect.spanning(other[other.size - 1].at, goal.at).has(route[route.size - 1].at)
   }
 }

@@ -108,12 +108,7 @@ pub fn Room.can_see(self, from: Point, to: Point) -> Bool {
   if from == to { return true }
 
   // A barrier that touches the line does so first at its point that's nearest to `from`.
-  line = Rect.spanning(from, to)
-  prove every barrier in @barriers.rects {
-    if barrier.meets(line) { line.has(barrier.nearest_to(from)) }
-  }
-
-  @barriers.meeting(line).all(i => @barriers.rects[i].nearest_to(from) == to)
+  @barriers.meeting(Rect.spanning(from, to)).all(i => @barriers.rects[i].nearest_to(from) == to)
 }
 
 pub fn Room.can_turn(self, circle: Circle, at: Point) -> Bool {
