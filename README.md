@@ -106,8 +106,9 @@ station. Among 10,000 racks, the largest allowance adds about a millisecond for 
 
 A point is an allowed stop only if no obstacle or wall touches the straight line from there to the
 station, apart from the station's own point. So a station on a wall or on a rack's near face can be
-reached by stopping short, but one that's 1 mm inside the rack or outside the floor can't. A proposal
-that touches the line cuts the station off, even if it doesn't block the route.
+reached by stopping short, but one that's 1 mm inside the rack or outside the floor can't. A
+proposal that touches the line between today's stop and the station cuts the station off, even if it
+doesn't block the route.
 
 **Only the line is tested, so a gateway that's too narrow for the load doesn't rule out a stop
 before it,** as in [test/cases/narrow-gateway.json](test/cases/narrow-gateway.json). The robot stops
@@ -143,8 +144,8 @@ tested, and so is putting the results into words.
   with them. Any other station gets a new route if, and only if, they block the one that it had.
 - Room to turn is found just where the circle is clear at the route's end. It's found to be lost
   exactly when it's there today, and isn't at the stop with the new obstacles in place.
-- A station gets a line under a proposal if, and only if, it's cut off, its route is blocked or it
-  loses its room to turn. What that line says is only tested.
+- Under a proposal, a line is made for a station if, and only if, it's cut off, its route is blocked
+  or it loses its room to turn. Wording that line and putting it in the report are only tested.
 - Each load's results are worked out for that load, with its way of moving, with the layout's
   floor, start and stations, and with all of its obstacles and no others.
 - A move's direction, such as forward or left, is right for the way that the robot faces.
