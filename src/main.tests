@@ -27,51 +27,50 @@ fn case_file(name: Str) -> Text {
   file.1.utf8_lossy()
 }
 
-test "prints the expected reports for loads that can't slide" with scenarios {
-  name = each(
-    "open-floor",
-    "both-kinds",
-    "two-points-to-turn",
-    "detour",
-    "lopsided-load",
-    "widest-floor",
-  )
+fn expect_case(name: Str) {
   with_tool(() => {
     expect run_command("", input: case_file("{name}.json"))
       == CommandResult { stdout: case_file("{name}.txt") }
   })
 }
 
-test "a wrong value for slides is a mistake in the layout" with scenarios {
-  input = case_file("detour.json").replace("false", `"no"`)
-  message = "reach-map: \"loads[0].slides\": must be true or false\n"
-  with_tool(() => {
-    expect run_command("", input: input) == CommandResult { exit_code: 1, stderr: message }
-  })
+test "prints the expected reports for loads that can't slide" with scenarios {
+  expect_case(
+    each(
+      "open-floor",
+      "both-kinds",
+      "two-points-to-turn",
+      "detour",
+      "lopsided-load",
+      "widest-floor",
+    )
+  )
 }
 
 test "prints the expected reports for loads that stop short" with scenarios {
-  name = each(
-    "short-of-a-wall",
-    "just-enough-allowance",
-    "short-of-a-pillar",
-    "short-under-proposals",
-    "short-in-an-aisle",
-    "largest-allowance",
+  expect_case(
+    each(
+      "short-of-a-wall",
+      "just-enough-allowance",
+      "short-of-a-pillar",
+      "short-under-proposals",
+      "short-in-an-aisle",
+      "largest-allowance",
+    )
   )
-  with_tool(() => {
-    expect run_command("", input: case_file("{name}.json"))
-      == CommandResult { stdout: case_file("{name}.txt") }
-  })
 }
 
 test "prints the expected reports when something lies between a stop and its station"
     with scenarios {
-  name = each("walled-off-dock", "on-a-face", "narrow-gateway")
-  with_tool(() => {
-    expect run_command("", input: case_file("{name}.json"))
-      == CommandResult { stdout: case_file("{name}.txt") }
-  })
+  expect_case(each("walled-off-dock", "on-a-face", "narrow-gateway"))
+}
+
+test "prints the expected reports when a proposal takes the room to turn" with scenarios {
+  expect_case(each("crate-by-a-dock", "touching-the-circle", "no-room-at-the-stop"))
+}
+
+test "points out each proposed obstacle that's outside the floor" with scenarios {
+  expect_case("outside-the-floor")
 }
 
 // If the robot had to stop where the load first fits, it would reach the dock only with the crate.
@@ -97,172 +96,11 @@ test "filling the space behind a fence doesn't make its dock reachable" with sce
   })
 }
 
-test "a wrong stop_short is a mistake in the layout" with scenarios {
-  (fields, message) = each(
-    (`"stop_short": 1000`, `"stations[0]": stop_short needs a heading`),
-    (`"heading": "east", "stop_short": -1`, `"stations[0].stop_short": must be 0 to 1000000000`),
-  )
-  input = case_file("short-of-a-wall.json").replace(`"heading": "east", "stop_short": 1000`, fields)
-  with_tool(() => {
-    expect run_command("", input: input)
-      == CommandResult { exit_code: 1, stderr: "reach-map: {message}\n" }
-  })
-}
-
-test "prints the expected reports when a proposal takes the room to turn" with scenarios {
-  name = each("crate-by-a-dock", "touching-the-circle", "no-room-at-the-stop")
-  with_tool(() => {
-    expect run_command("", input: case_file("{name}.json"))
-      == CommandResult { stdout: case_file("{name}.txt") }
-  })
-}
-
-test "points out each proposed obstacle that's outside the floor" with scenarios {
-  with_tool(() => {
-    expect run_command("", input: case_file("outside-the-floor.json"))
-      == CommandResult { stdout: case_file("outside-the-floor.txt") }
-  })
-}
-
-const drawing_count = 200
-
-test "every line of a drawn layout's report agrees with the model" with scenarios {
-  var rng = random.new(each(0..drawing_count))
-  drawing = random_drawing(edit rng)
-  with_tool(() => {
-    outcome = run_command("", input: drawing.json())
-    expect outcome.exit_code == 0 and outcome.stderr == ""
-    expect_report(drawing, outcome.stdout)
-  })
-}
-
-test "so does every line, when loads that can't slide are mixed in" with scenarios {
-  var rng = random.new(each(0..2 * drawing_count))
-  drawing = random_drawing(edit rng).with_both_kinds()
-  with_tool(() => {
-    outcome = run_command("", input: drawing.json())
-    expect outcome.exit_code == 0 and outcome.stderr == ""
-    expect_report(drawing, outcome.stdout)
-  })
-}
-
-test "the drawn loads that can't slide give every kind of line that they can, many times" {
-  var printed = ""
-  for seed in 0..2 * drawing_count {
-    var rng = random.new(seed)
-    var drawing = random_drawing(edit rng).with_both_kinds()
-    drawing.loads.retain(load => load.slides == false)
-    printed.add(report.report(layout.parse(drawing.json())))
-  }
-
-  for words in [
-    "only by sliding", "has no route", "cut off", "by another route", "drive backward",
-  ] {
-    expect printed.count(words) >= 30
-  }
-}
-
-test "so does every line, when stations allow stopping short" with scenarios {
-  var rng = random.new(each(0..2 * drawing_count))
-  drawing = random_drawing(edit rng).with_both_kinds().with_allowances(edit rng)
-  with_tool(() => {
-    outcome = run_command("", input: drawing.json())
-    expect outcome.exit_code == 0 and outcome.stderr == ""
-    expect_report(drawing, outcome.stdout)
-  })
-}
-
-test "the drawn allowances give every kind of line that they can, many times" {
-  var printed = ""
-  for seed in 0..2 * drawing_count {
-    var rng = random.new(seed)
-    var drawing = random_drawing(edit rng).with_both_kinds().with_allowances(edit rng)
-    drawing.stations.retain(station => station.stop_short is some(allowed) and allowed > 0)
-    printed.add(report.report(layout.parse(drawing.json())))
-  }
-
-  for words in [
-    "short, with room",
-    "short, with no room",
-    "short, by another route",
-    "reachable, by another",
-    "doesn't fit there",
-    "has no route",
-    "only by sliding",
-    "cut off",
-  ] {
-    expect printed.count(words) >= 30
-  }
-}
-
-fn crowded_drawing(seed: Int) -> Drawing {
-  var rng = random.new(seed)
-  random_drawing(edit rng).with_both_kinds().with_allowances(edit rng).with_posts(edit rng)
-}
-
-test "every line agrees with the model when a post is proposed near each station" with scenarios {
-  drawing = crowded_drawing(each(0..5 * drawing_count))
-  with_tool(() => {
-    outcome = run_command("", input: drawing.json())
-    expect outcome.exit_code == 0 and outcome.stderr == ""
-    expect_report(drawing, outcome.stdout)
-  })
-}
-
-test "the drawn posts take the room to turn in every way that they can, many times" {
-  var printed = ""
-  for seed in 0..5 * drawing_count {
-    printed.add(report.report(layout.parse(crowded_drawing(seed).json())))
-  }
-
-  for words in ["reachable", "short", "reachable, by another route", "short, by another route"] {
-    expect printed.count("{words}, but loses its room to turn\n") >= 30
-  }
-}
-
-test "a stop_short of 0 changes nothing" {
-  var rng = random.new(each(0..drawing_count))
-  var drawing = random_drawing(edit rng).with_both_kinds()
-  plain = report.report(layout.parse(drawing.json()))
-  for edit station in drawing.stations {
-    if station.heading is not none { station.stop_short = 0 }
-  }
-
-  expect report.report(layout.parse(drawing.json())) == plain
-}
-
 test "saying that a load slides changes nothing" with scenarios {
   input = example.replace(`"right": 400`, `"right": 400, "slides": true`)
   with_tool(() => {
     expect run_command("", input: input) == CommandResult { stdout: example_report }
   })
-}
-
-test "the drawn layouts give every kind of line, many times" {
-  var printed = ""
-  for seed in 0..drawing_count {
-    var rng = random.new(seed)
-    printed.add(report.report(layout.parse(random_drawing(edit rng).json())))
-  }
-
-  for words in [
-    "with room to turn",
-    "with no room to turn",
-    "doesn't fit at the start",
-    "doesn't fit there",
-    "has no route",
-    "cut off",
-    "by another route",
-    "is outside the floor",
-    "All proposals together",
-    "turn to face",
-    "drive forward",
-    "drive backward",
-    "slide left",
-    "slide right",
-  ] {
-    expect printed.count(words) >= 30
-  }
 }
 
 test "says when a load doesn't fit at the start or at a station" with scenarios {
@@ -304,6 +142,26 @@ test "two proposals may cut off what neither does alone" with scenarios {
           packing: cut off
 
       """)
+  })
+}
+
+test "a wrong value for slides is a mistake in the layout" with scenarios {
+  input = case_file("detour.json").replace("false", `"no"`)
+  message = "reach-map: \"loads[0].slides\": must be true or false\n"
+  with_tool(() => {
+    expect run_command("", input: input) == CommandResult { exit_code: 1, stderr: message }
+  })
+}
+
+test "a wrong stop_short is a mistake in the layout" with scenarios {
+  (fields, message) = each(
+    (`"stop_short": 1000`, `"stations[0]": stop_short needs a heading`),
+    (`"heading": "east", "stop_short": -1`, `"stations[0].stop_short": must be 0 to 1000000000`),
+  )
+  input = case_file("short-of-a-wall.json").replace(`"heading": "east", "stop_short": 1000`, fields)
+  with_tool(() => {
+    expect run_command("", input: input)
+      == CommandResult { exit_code: 1, stderr: "reach-map: {message}\n" }
   })
 }
 
@@ -368,4 +226,125 @@ test "no name that's accepted changes the report's outline" {
   }
 
   expect indents(report.report(warehouse)) == indents(example_report)
+}
+
+// A way to draw layouts at random, and how many seeds it's tried with. Each adds to the one above.
+// For each, one test compares the reports with the model, and another checks that they often have
+// the kinds of line that the family is there to try.
+table Family | seed_count: Size {
+  plain      | 200
+  both_kinds | 400
+  allowances | 400
+  posts      | 1000
+}
+
+fn Family.drawing(self, seed: Int) -> Drawing {
+  var rng = random.new(seed)
+  plain = random_drawing(edit rng)
+  match self {
+    :plain => plain
+    :both_kinds => plain.with_both_kinds()
+    :allowances => plain.with_both_kinds().with_allowances(edit rng)
+    :posts => plain.with_both_kinds().with_allowances(edit rng).with_posts(edit rng)
+  }
+}
+
+fn Family.drawings(self) -> List<Drawing> { List.filled_by(@seed_count, seed => @drawing(seed)) }
+
+fn expect_same_as_model(family: Family) {
+  drawing = family.drawing(each(0..family.seed_count))
+  with_tool(() => {
+    outcome = run_command("", input: drawing.json())
+    expect outcome.exit_code == 0 and outcome.stderr == ""
+    expect_report(drawing, outcome.stdout)
+  })
+}
+
+fn report_for(drawing: Drawing) -> Text { report.report(layout.parse(drawing.json())) }
+
+fn expect_often(drawn: [Drawing], phrases: [Str]) {
+  printed = drawn.map(report_for).join("")
+  rare = phrases.filter(words => printed.count(words) < 30)
+  expect rare == []
+}
+
+test "every line of a drawn layout's report agrees with the model" with scenarios {
+  expect_same_as_model(:plain)
+}
+
+test "the drawn layouts give every kind of line, many times" {
+  expect_often(Family.plain.drawings(), [
+    "with room to turn",
+    "with no room to turn",
+    "doesn't fit at the start",
+    "doesn't fit there",
+    "has no route",
+    "cut off",
+    "by another route",
+    "is outside the floor",
+    "All proposals together",
+    "turn to face",
+    "drive forward",
+    "drive backward",
+    "slide left",
+    "slide right",
+  ])
+}
+
+test "every line agrees with the model when loads that can't slide are mixed in" with scenarios {
+  expect_same_as_model(:both_kinds)
+}
+
+test "the drawn loads that can't slide give every kind of line that they can, many times" {
+  var drawn = Family.both_kinds.drawings()
+  for edit drawing in drawn { drawing.loads.retain(load => load.slides == false) }
+
+  expect_often(drawn, [
+    "only by sliding", "has no route", "cut off", "by another route", "drive backward",
+  ])
+}
+
+test "every line agrees with the model when stations allow stopping short" with scenarios {
+  expect_same_as_model(:allowances)
+}
+
+test "the drawn allowances give every kind of line that they can, many times" {
+  var drawn = Family.allowances.drawings()
+  for edit drawing in drawn {
+    drawing.stations.retain(station => station.stop_short is some(allowed) and allowed > 0)
+  }
+
+  expect_often(drawn, [
+    "short, with room",
+    "short, with no room",
+    "short, by another route",
+    "reachable, by another",
+    "doesn't fit there",
+    "has no route",
+    "only by sliding",
+    "cut off",
+  ])
+}
+
+test "every line agrees with the model when a post is proposed near each station" with scenarios {
+  expect_same_as_model(:posts)
+}
+
+test "the drawn posts take the room to turn in every way that they can, many times" {
+  expect_often(Family.posts.drawings(), [
+    "reachable, but loses its room to turn\n",
+    "short, but loses its room to turn\n",
+    "reachable, by another route, but loses its room to turn\n",
+    "short, by another route, but loses its room to turn\n",
+  ])
+}
+
+test "a stop_short of 0 changes nothing" {
+  var drawing = Family.both_kinds.drawing(each(0..200))
+  plain = report_for(drawing)
+  for edit station in drawing.stations {
+    if station.heading is not none { station.stop_short = 0 }
+  }
+
+  expect report_for(drawing) == plain
 }
