@@ -73,6 +73,23 @@ test "points out each proposed obstacle that's outside the floor" with scenarios
   expect_case("outside-the-floor")
 }
 
+test "a proposal that touches the load at its start cuts off every station" with scenarios {
+  expect_case("post-at-the-start")
+}
+
+test "a layout may have no loads, or no stations" with scenarios {
+  expect_case(each("no-loads", "no-stations"))
+}
+
+test "a gateway has to be 2 mm wider than the load, in a layout from another folder"
+    with scenarios {
+  source = case_file("gateway-to-the-millimeter.json")
+  scenarios.run(main, autostart: false, files: [("plans/gateway.json", source)], () => {
+    expect run_command("plans/gateway.json")
+      == CommandResult { stdout: case_file("gateway-to-the-millimeter.txt") }
+  })
+}
+
 // If the robot had to stop where the load first fits, it would reach the dock only with the crate.
 test "a crate beside the line behind a narrow gateway changes nothing" with scenarios {
   crate = `{"west": 8000, "south": 3001, "east": 12000, "north": 4000}`
@@ -145,12 +162,16 @@ test "two proposals may cut off what neither does alone" with scenarios {
   })
 }
 
+fn expect_mistake(input: Str, message: Str) {
+  with_tool(() => {
+    expect run_command("", input: input)
+      == CommandResult { exit_code: 1, stderr: "reach-map: {message}\n" }
+  })
+}
+
 test "a wrong value for slides is a mistake in the layout" with scenarios {
   input = case_file("detour.json").replace("false", `"no"`)
-  message = "reach-map: \"loads[0].slides\": must be true or false\n"
-  with_tool(() => {
-    expect run_command("", input: input) == CommandResult { exit_code: 1, stderr: message }
-  })
+  expect_mistake(input, `"loads[0].slides": must be true or false`)
 }
 
 test "a wrong stop_short is a mistake in the layout" with scenarios {
@@ -159,10 +180,34 @@ test "a wrong stop_short is a mistake in the layout" with scenarios {
     (`"heading": "east", "stop_short": -1`, `"stations[0].stop_short": must be 0 to 1000000000`),
   )
   input = case_file("short-of-a-wall.json").replace(`"heading": "east", "stop_short": 1000`, fields)
-  with_tool(() => {
-    expect run_command("", input: input)
-      == CommandResult { exit_code: 1, stderr: "reach-map: {message}\n" }
-  })
+  expect_mistake(input, message)
+}
+
+test "a misspelled field, a repeated station or a backward rectangle is a mistake in the layout"
+    with scenarios {
+  dock = `{"name": "dock", "x": 9000, "y": 3000, "heading": "east"}`
+  wall = `{"west": 6000, "south": 0, "east": 6000, "north": 6000}`
+  bin = `{"name": "bin", "obstacles": [{"west": 9000, "south": 2000, "east": 8000, "north": 3000}]}`
+  (fields, message) = each(
+    (
+      "\"obstcles\": [{wall}], \"stations\": [{dock}]",
+      "line 4: obstcles isn't allowed here. Did you mean obstacles?",
+    ),
+    ("\"stations\": [{dock}, {dock.replace("9000", "8000")}]", `two stations are named "dock"`),
+    (
+      "\"stations\": [{dock}], \"proposals\": [{bin}]",
+      `"proposals[0].obstacles[0]": needs west <= east and south <= north`,
+    ),
+  )
+  input = """
+    \{
+      "floor": \{"west": 0, "south": 0, "east": 12000, "north": 6000},
+      "start": \{"x": 3000, "y": 3000, "heading": "east"},
+      {fields},
+      "loads": [\{"name": "empty", "front": 500, "back": 500, "left": 400, "right": 400}]
+    }
+    """
+  expect_mistake(input, message)
 }
 
 test "each kind of mistake has its exit code" with scenarios {
