@@ -1,7 +1,9 @@
 import random
 import ./geometry { max_millimeters }
 import ./model { Model }
-import ./samples { SmallFootprint, SmallRect, points_of, pose, rect, scattered_scene, small_floor }
+import ./samples {
+  SmallFootprint, SmallRect, points_of, pose, rect, scattered_scene, scene_with_docks, small_floor,
+}
 
 // Compares every goal on the floor with the model, and drives each route.
 fn expect_same_as_model(obstacles: [Rect], footprint: Footprint, start: Pose) {
@@ -42,23 +44,17 @@ test "drives where the model drives, among scattered posts" {
 }
 
 test "stops at the nearest allowed point that the model drives to" {
-  var rng = random.new(each(0..100))
-  scene = scattered_scene(edit rng)
-  model = Model.new(small_floor, scene.obstacles, scene.footprint)
+  (scene, docks) = scene_with_docks(each(0..100))
+  model = scene.model()
   fewest = model.turns_from(scene.start)
-  driving = Driving.explore(Room.new(small_floor, scene.obstacles), scene.footprint, scene.start)
-  for at in points_of(small_floor.grown(1, 1)) {
-    (heading, stop_short) = (Heading.all[rng.below(4)], rng.below(30))
-    route = driving.route_to(Goal { at, heading, stop_short })
-    some(stop) = model.stops_for(Pose { at, heading }, stop_short)
-        .first_where(end => fewest.has(end)) else {
-      expect route is none
-      continue
+  driving = Driving.explore(scene.room(), scene.footprint, scene.start)
+  for dock in docks {
+    stop = dock.stops.first_where(end => fewest.has(end))
+    route = driving.route_to(dock.goal)
+    scene.expect_ends_at(route, stop)
+    if route is some(poses) and stop is some(end) {
+      model.expect_driven(poses, dock.goal.heading, fewest.get(end) else panic("it's reached"))
     }
-
-    poses = route else []
-    expect poses.first() == scene.start and poses.last() == stop
-    model.expect_driven(poses, heading, fewest.get(stop) else panic("it's reached"))
   }
 }
 

@@ -14,7 +14,7 @@ test "a post cuts off what the model loses, and opens nothing" {
     :driving_only => Set.of(model.turns_from(scene.start).keys())
   }
 
-  room = Room.new(small_floor, scene.obstacles)
+  room = scene.room()
   changed = room.with_obstacles([post])
   after = Search.explore(changed, scene.footprint, motion, scene.start)
   goals = points_of(small_floor).map(at => Goal { at, heading: :west })

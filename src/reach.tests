@@ -1,7 +1,9 @@
 import random
-import ./geometry { max_millimeters }
 import ./model { Model }
-import ./samples { SmallFootprint, SmallRect, points_of, pose, rect, scattered_scene, small_floor }
+import ./samples {
+  SmallFootprint, SmallRect, largest_crossing, points_of, pose, rect, scattered_scene,
+  scene_with_docks, small_floor,
+}
 
 // Compares every pose on the floor with the model, and drives each route.
 fn expect_same_as_model(obstacles: [Rect], footprint: Footprint, start: Pose) {
@@ -39,22 +41,16 @@ test "reaches what the model reaches, among scattered posts" {
 }
 
 test "stops at the nearest allowed point that the model reaches" {
-  var rng = random.new(each(0..100))
-  scene = scattered_scene(edit rng)
-  model = Model.new(small_floor, scene.obstacles, scene.footprint)
+  (scene, docks) = scene_with_docks(each(0..100))
+  model = scene.model()
   reachable = model.reachable_from(scene.start)
-  reach = Reach.explore(Room.new(small_floor, scene.obstacles), scene.footprint, scene.start)
-  for at in points_of(small_floor.grown(1, 1)) {
-    (heading, stop_short) = (Heading.all[rng.below(4)], rng.below(30))
-    stop = model.stops_for(Pose { at, heading }, stop_short).first_where(end => reachable.has(end))
-    goal = Goal { at, heading, stop_short }
-    expect reach.gets_to(goal) == (stop is not none)
-    route = reach.route_to(goal)
-    expect (route is none) == (stop is none)
-    if route is some(poses) {
-      expect poses.first() == scene.start and poses.last() == stop
-      model.expect_clear(poses)
-    }
+  reach = Reach.explore(scene.room(), scene.footprint, scene.start)
+  for dock in docks {
+    stop = dock.stops.first_where(end => reachable.has(end))
+    route = reach.route_to(dock.goal)
+    scene.expect_ends_at(route, stop)
+    expect reach.gets_to(dock.goal) == (stop is not none)
+    if route is some(poses) { model.expect_clear(poses) }
   }
 }
 
@@ -70,17 +66,6 @@ test "a long load drives out of an aisle to turn, and then back in" {
   reach = Reach.explore(room, long_load, pose(15_000, 1100, :east))
   route = reach.route_to(Goal { at: Point { x: 15_000, y: 1100 }, heading: :west }) else []
   expect route.size <= 6 and route.any(step => step.at.x < 5000)
-}
-
-// Four blocks make a crossing. With no easing, its corners are all 500 km from its middle.
-fn largest_crossing(easing: Int) -> Room {
-  (far, x, y) = (max_millimeters, 300_000_000, 400_000_000)
-  Room.new(rect(-far, -far, far, far), [
-    rect(-far, -far, -x, -y),
-    rect(-far, y, -x, far),
-    rect(x + easing, -far, far, -y),
-    rect(x + easing, y, far, far),
-  ])
 }
 
 test "the largest floor is still exact to the millimeter" {

@@ -1,7 +1,8 @@
 // Small values for tests, so that generated shapes often touch and overlap.
 import random
-import ./geometry { Point, Rect }
+import ./geometry { Point, Rect, max_millimeters }
 import ./model { Model }
+import ./reach { Goal }
 import ./robot { Footprint, Heading, Pose }
 import ./room { Room }
 
@@ -43,6 +44,16 @@ pub fn pose(x: Int, y: Int, heading: Heading) -> Pose { Pose { at: Point { x, y 
 
 pub data Scene { obstacles: List<Rect>, footprint: Footprint, start: Pose }
 
+pub fn Scene.room(self) -> Room { Room.new(small_floor, @obstacles) }
+
+pub fn Scene.model(self) -> Model { Model.new(small_floor, @obstacles, @footprint) }
+
+// Expects a route from the scene's start to `stop`, or no route if there's no stop.
+pub fn Scene.expect_ends_at(self, route: List<Pose>?, stop: Pose?) {
+  expect (route is none) == (stop is none)
+  if route is some(poses) { expect poses.first() == @start and poses.last() == stop }
+}
+
 pub fn random_post(edit rng: random.Rng) -> Rect {
   (x, y) = (rng.below(24) - 4, rng.below(24) - 4)
   rect(x, y, x + rng.below(2), y + rng.below(2))
@@ -63,4 +74,32 @@ pub fn scattered_scene(edit rng: random.Rng) -> Scene {
     .map(at => Pose { at, heading: :north })
     .filter(start => model.fits(start))
   Scene { obstacles, footprint, start: rng.choice(starts) else panic("the robot fits somewhere") }
+}
+
+// A goal that may allow stopping short, and where the model lets the robot stop, nearest first.
+pub data Dock { goal: Goal, stops: List<Pose> }
+
+// A scattered scene, with a dock at each point of the floor and just outside it.
+pub fn scene_with_docks(seed: Int) -> (Scene, List<Dock>) {
+  var rng = random.new(seed)
+  scene = scattered_scene(edit rng)
+  model = scene.model()
+  docks = points_of(small_floor.grown(1, 1)).map(at => {
+    (heading, stop_short) = (Heading.all[rng.below(4)], rng.below(30))
+    stops = model.stops_for(Pose { at, heading }, stop_short)
+    Dock { goal: Goal { at, heading, stop_short }, stops }
+  })
+
+  (scene, docks)
+}
+
+// Four blocks make a crossing. With no easing, its corners are all 500 km from its middle.
+pub fn largest_crossing(easing: Int) -> Room {
+  (far, x, y) = (max_millimeters, 300_000_000, 400_000_000)
+  Room.new(rect(-far, -far, far, far), [
+    rect(-far, -far, -x, -y),
+    rect(-far, y, -x, far),
+    rect(x + easing, -far, far, -y),
+    rect(x + easing, y, far, far),
+  ])
 }

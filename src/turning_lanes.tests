@@ -1,7 +1,8 @@
-import ./geometry { max_millimeters }
 import ./model { Model }
 import ./robot { Footprint, Heading }
-import ./samples { SmallFootprint, SmallRect, points_of, rect, small_floor, small_room }
+import ./samples {
+  SmallFootprint, SmallRect, largest_crossing, points_of, rect, small_floor, small_room,
+}
 
 test "finds the lanes and places that trying every point does" (
   obstacles: List<SmallRect>,
@@ -27,16 +28,8 @@ test "finds the lanes and places that trying every point does" (
 }
 
 test "finds the one lane in a billion where the circle fits a crossing" {
-  (far, x, y) = (max_millimeters, 300_000_000, 400_000_000)
-  floor = rect(-far, -far, far, far)
-  room = Room.new(floor, [
-    rect(-far, -far, -x, -y),
-    rect(-far, y, -x, far),
-    rect(x + 2, -far, far, -y),
-    rect(x + 2, y, far, far),
-  ])
-
+  room = largest_crossing(2)
   circle = Circle.around(Footprint { front: 500_000_000, back: 0, left: 0, right: 0 })
-  expect turning_lanes(room, circle, Strip.of(:north, floor)) == [Span { low: 1, high: 1 }]
-  expect turning_lanes(room, circle, Strip.of(:west, floor)) == [Span { low: 0, high: 0 }]
+  expect turning_lanes(room, circle, Strip.of(:north, room.floor)) == [Span { low: 1, high: 1 }]
+  expect turning_lanes(room, circle, Strip.of(:west, room.floor)) == [Span { low: 0, high: 0 }]
 }
