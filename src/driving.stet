@@ -8,7 +8,7 @@ import ./flood {
   can_enter, flood, is_closed, is_entered_from, is_flooded, lead_back, route_is_flooded,
 }
 import ./geometry { Point, Rect }
-import ./reach { Goal, ends_nearest, is_reachable, leads_to }
+import ./goal { Goal, ends_nearest, is_reachable, leads_to }
 import ./robot { Footprint, Heading, Pose }
 import ./room { Room }
 import ./route { can_follow, direction, has_slide, is_route, is_step, keeps_lane, never_slides }

@@ -21,10 +21,14 @@ pub spec fn are_in_range(rects: [Rect]) -> Bool {
 }
 
 // The length of a trip that follows the axes.
+pub spec fn millimeters_between(a: Point, b: Point) -> Int {
+  max(a.x - b.x, b.x - a.x) + max(a.y - b.y, b.y - a.y)
+}
+
 pub fn Point.distance_to(self, other: Point) -> Int {
   proved require @is_in_range(), other.is_in_range()
   claim never panics
-  claim result == max(@x - other.x, other.x - @x) + max(@y - other.y, other.y - @y)
+  claim result == millimeters_between(self, other)
 
   (@x - other.x).abs() + (@y - other.y).abs()
 }

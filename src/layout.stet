@@ -1,7 +1,7 @@
 // The input file, and all that's checked as it's read.
 import json { Json }
 import ./geometry { Point, Rect, max_millimeters }
-import ./reach { Goal }
+import ./goal { Goal }
 import ./robot { Extent, Footprint, Heading, Motion, Pose }
 
 pub type Coordinate = Int where -max_millimeters <= it <= max_millimeters

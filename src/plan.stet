@@ -2,7 +2,8 @@
 import ./circle { Circle }
 import ./driving { Driving }
 import ./geometry { Rect, are_in_range }
-import ./reach { Goal, Reach, ends_nearest, is_reachable, leads_to }
+import ./goal { Goal, ends_nearest, is_reachable, leads_to }
+import ./reach { Reach }
 import ./robot { Footprint, Motion, Pose }
 import ./room { Room }
 import ./route { can_follow, is_route, route_is_in_range }

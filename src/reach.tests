@@ -1,5 +1,7 @@
 import random
+import ./geometry { Rect }
 import ./model { Model }
+import ./robot { Heading }
 import ./samples {
   SmallFootprint, SmallRect, largest_crossing, points_of, pose, rect, scattered_scene,
   scene_with_docks, small_floor,

@@ -1,9 +1,10 @@
 // Words the results for a reader.
 import ./free_areas { fits_somewhere }
 import ./geometry { Point, Rect, are_in_range }
+import ./goal { Goal, is_reachable }
 import ./layout { Block, Layout, Load }
 import ./plan { Impact, Plan, Trip }
-import ./reach { Goal, Reach, is_reachable }
+import ./reach { Reach }
 import ./robot { Heading, Pose }
 import ./room { Room, walls }
 import ./route { direction, is_in_range, route_is_in_range }

@@ -1,8 +1,8 @@
 // Small values for tests, so that generated shapes often touch and overlap.
 import random
 import ./geometry { Point, Rect, max_millimeters }
+import ./goal { Goal }
 import ./model { Model }
-import ./reach { Goal }
 import ./robot { Footprint, Heading, Pose }
 import ./room { Room }
 

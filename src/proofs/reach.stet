@@ -140,10 +140,6 @@ spec fn toward(from: Int, to: Int) -> Int {
   if from < to { from + 1 } else if from > to { from - 1 } else { from }
 }
 
-spec fn millimeters_between(a: Point, b: Point) -> Int {
-  max(a.x - b.x, b.x - a.x) + max(a.y - b.y, b.y - a.y)
-}
-
 // The search has followed every move of one millimeter, and every turn.
 proof fn neighbor_is_visited(
   room: Room,
