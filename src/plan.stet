@@ -3,7 +3,7 @@ import ./circle { Circle }
 import ./driving { Driving }
 import ./geometry { Rect, are_in_range }
 import ./goal { Goal, ends_nearest, is_reachable, leads_to }
-import ./reach { Reach }
+import ./sliding { Sliding }
 import ./robot { Footprint, Motion, Pose }
 import ./room { Room }
 import ./route { can_follow, is_route, route_is_in_range }
@@ -71,27 +71,27 @@ fn can_turn_after(room: Room, footprint: Footprint, route: [Pose]) -> Bool {
 }
 
 // Each way of moving has its own search.
-type Search = sliding(Reach) | driving_only(Driving)
+type Search = sliding(Sliding) | driving_only(Driving)
 
 fn Search.explore(room: Room, footprint: Footprint, motion: Motion, start: Pose) -> Search {
   claim result.is_for(room, footprint, motion, start)
 
   match motion {
-    :sliding => :sliding(Reach.explore(room, footprint, start))
+    :sliding => :sliding(Sliding.explore(room, footprint, start))
     :driving_only => :driving_only(Driving.explore(room, footprint, start))
   }
 }
 
 spec fn Search.is_for(self, room: Room, footprint: Footprint, motion: Motion, start: Pose) -> Bool {
   match self {
-    :sliding(reach) => motion is :sliding and reach.is_for(room, footprint, start)
+    :sliding(sliding) => motion is :sliding and sliding.is_for(room, footprint, start)
     :driving_only(driving) => motion is :driving_only and driving.is_for(room, footprint, start)
   }
 }
 
 fn Search.route_to(self, goal: Goal) -> List<Pose>? {
   match self {
-    :sliding(reach) => reach.route_to(goal)
+    :sliding(sliding) => sliding.route_to(goal)
     :driving_only(driving) => driving.route_to(goal)
   }
 }

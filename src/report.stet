@@ -4,7 +4,7 @@ import ./geometry { Point, Rect, are_in_range }
 import ./goal { Goal, is_reachable }
 import ./layout { Block, Layout, Load }
 import ./plan { Impact, Plan, Trip }
-import ./reach { Reach }
+import ./sliding { Sliding }
 import ./robot { Heading, Pose }
 import ./room { Room, walls }
 import ./route { direction, is_in_range, route_is_in_range }
@@ -13,7 +13,7 @@ pub fn report(layout: Layout) -> Text {
   claim terminates
 
   // `cost_after` could overflow, but only on a way through some 750 million areas.
-  claim never panics except ["deep recursion", reach.cost_after]
+  claim never panics except ["deep recursion", sliding.cost_after]
 
   room = Room.new(layout.floor.rect(), rects(layout.obstacles))
   goals = layout.stations.map(station => station.goal())
@@ -74,8 +74,8 @@ fn load_section(layout: Layout, load: Load, plan: Plan) -> Text {
   manner = if load.slides { "" } else { " without sliding" }
 
   // This second search is only needed to say why a station is out of reach.
-  by_sliding: Reach? = if not load.slides and reached_count < plan.trips.size {
-    Reach.explore(plan.room, plan.footprint, plan.start)
+  by_sliding: Sliding? = if not load.slides and reached_count < plan.trips.size {
+    Sliding.explore(plan.room, plan.footprint, plan.start)
   } else {
     none
   }
@@ -163,11 +163,11 @@ table Reason      | words: Str {
   only_by_sliding | "the load could get there only by sliding"
 }
 
-fn why_unreachable(plan: Plan, goal: Goal, by_sliding: Reach?) -> Reason {
+fn why_unreachable(plan: Plan, goal: Goal, by_sliding: Sliding?) -> Reason {
   proved require not is_reachable(plan.room, plan.footprint, plan.motion, plan.start, goal)
   proved require match by_sliding {
-    some(reach) =>
-      plan.motion is :driving_only and reach.is_for(plan.room, plan.footprint, plan.start)
+    some(sliding) =>
+      plan.motion is :driving_only and sliding.is_for(plan.room, plan.footprint, plan.start)
     none => plan.motion is :sliding
   }
 
@@ -181,7 +181,7 @@ fn why_unreachable(plan: Plan, goal: Goal, by_sliding: Reach?) -> Reason {
     :blocked_start => not can_start
     :blocked_station => can_start and not can_end
     :no_route => can_start and can_end and not can_slide
-    :only_by_sliding => by_sliding is some(reach) and reach.gets_to(goal)
+    :only_by_sliding => by_sliding is some(sliding) and sliding.gets_to(goal)
   }
 
   stops = goal.stops(plan.room)
@@ -193,7 +193,7 @@ fn why_unreachable(plan: Plan, goal: Goal, by_sliding: Reach?) -> Reason {
     :blocked_start
   } else if not fits_there {
     :blocked_station
-  } else if by_sliding is some(reach) and reach.gets_to(goal) {
+  } else if by_sliding is some(sliding) and sliding.gets_to(goal) {
     :only_by_sliding
   } else {
     :no_route

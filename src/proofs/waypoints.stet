@@ -1,6 +1,6 @@
 // Why the search's waypoints can always be made into a route. Each visit enters its area a hop from
 // where the search entered the one before, and that one's visit never changes again.
-part of reach
+part of sliding
 
 spec fn are_free(room: Room, footprint: Footprint, areas: [FreeArea]) -> Bool {
   every area in areas { area.is_free(room, footprint) }

@@ -11,19 +11,19 @@ import ./samples {
 fn expect_same_as_model(obstacles: [Rect], footprint: Footprint, start: Pose) {
   model = Model.new(small_floor, obstacles, footprint)
   reachable = model.reachable_from(start)
-  reach = Reach.explore(Room.new(small_floor, obstacles), footprint, start)
+  sliding = Sliding.explore(Room.new(small_floor, obstacles), footprint, start)
   for at in points_of(small_floor) {
     for heading in Heading.all {
-      route = reach.route_to(Goal { at, heading })
+      route = sliding.route_to(Goal { at, heading })
       expect (route is not none) == reachable.has(Pose { at, heading })
-      expect reach.gets_to(Goal { at, heading }) == reachable.has(Pose { at, heading })
+      expect sliding.gets_to(Goal { at, heading }) == reachable.has(Pose { at, heading })
       if route is some(poses) {
         expect poses.first() == start and poses.last() == Pose { at, heading }
         model.expect_clear(poses)
       }
     }
 
-    expect (reach.route_to(Goal { at, heading: none }) is not none)
+    expect (sliding.route_to(Goal { at, heading: none }) is not none)
       == Heading.all.any(heading => reachable.has(Pose { at, heading }))
   }
 }
@@ -46,12 +46,12 @@ test "stops at the nearest allowed point that the model reaches" {
   (scene, docks) = scene_with_docks(each(0..100))
   model = scene.model()
   reachable = model.reachable_from(scene.start)
-  reach = Reach.explore(scene.room(), scene.footprint, scene.start)
+  sliding = Sliding.explore(scene.room(), scene.footprint, scene.start)
   for dock in docks {
     stop = dock.stops.first_where(end => reachable.has(end))
-    route = reach.route_to(dock.goal)
+    route = sliding.route_to(dock.goal)
     scene.expect_ends_at(route, stop)
-    expect reach.gets_to(dock.goal) == (stop is not none)
+    expect sliding.gets_to(dock.goal) == (stop is not none)
     if route is some(poses) { model.expect_clear(poses) }
   }
 }
@@ -65,8 +65,8 @@ test "areas that only meet at a corner aren't linked" {
 test "a long load drives out of an aisle to turn, and then back in" {
   room = Room.new(rect(0, 0, 20_000, 6000), [rect(5000, 2200, 20_000, 6000)])
   long_load = Footprint { front: 1200, back: 1200, left: 500, right: 500 }
-  reach = Reach.explore(room, long_load, pose(15_000, 1100, :east))
-  route = reach.route_to(Goal { at: Point { x: 15_000, y: 1100 }, heading: :west }) else []
+  sliding = Sliding.explore(room, long_load, pose(15_000, 1100, :east))
+  route = sliding.route_to(Goal { at: Point { x: 15_000, y: 1100 }, heading: :west }) else []
   expect route.size <= 6 and route.any(step => step.at.x < 5000)
 }
 
@@ -74,7 +74,7 @@ test "the largest floor is still exact to the millimeter" {
   load = Footprint { front: 500_000_000, back: 0, left: 0, right: 0 }
   start = pose(0, 0, :east)
   goal = Goal { at: start.at, heading: :north }
-  expect Reach.explore(largest_crossing(0), load, start).route_to(goal) is none
-  expect Reach.explore(largest_crossing(2), load, start).route_to(goal)
+  expect Sliding.explore(largest_crossing(0), load, start).route_to(goal) is none
+  expect Sliding.explore(largest_crossing(2), load, start).route_to(goal)
     == [start, pose(1, 0, :east), pose(1, 0, :north), pose(0, 0, :north)]
 }

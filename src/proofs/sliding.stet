@@ -1,7 +1,7 @@
 // Why the search misses nothing. The areas cover every pose where the robot may stand, and each
 // millimeter or turn of a route stays in an area or enters a linked one. So a search that follows
 // every link visits the end of every route.
-part of reach
+part of sliding
 
 spec fn is_index_of(index: RectIndex, areas: [FreeArea]) -> Bool {
   index.rects.size == areas.size and every i in 0..areas.size { index.rects[i] == areas[i].rect }

@@ -1,5 +1,6 @@
-// Links the free areas, and searches them for all that the robot can reach from its start.
-part proofs/reach, proofs/waypoints
+// Routes for a robot that can slide sideways. This links the free areas, and searches them from the
+// start. driving.stet does the same job for a robot that can't slide.
+part proofs/sliding, proofs/waypoints
 
 import ./circle { Circle }
 import ./free_areas { FreeArea, free_areas }
@@ -14,7 +15,7 @@ import ./route {
 }
 import ./turning { turning_spot }
 
-pub type Reach {
+pub type Sliding {
   pub readonly room: Room,
   pub readonly footprint: Footprint,
   pub readonly start: Pose,
@@ -26,11 +27,11 @@ pub type Reach {
   claim is_complete(@room, @footprint, @start, @areas, @visits)
   claim are_free(@room, @footprint, @areas), lead_back(@room, @footprint, @start, @areas, @visits)
 
-pub spec fn Reach.is_for(self, room: Room, footprint: Footprint, start: Pose) -> Bool {
+pub spec fn Sliding.is_for(self, room: Room, footprint: Footprint, start: Pose) -> Bool {
   identical(@room, room) and @footprint == footprint and @start == start
 }
 
-pub fn Reach.explore(take room: Room, footprint: Footprint, start: Pose) -> Reach {
+pub fn Sliding.explore(take room: Room, footprint: Footprint, start: Pose) -> Sliding {
   claim never panics except ["deep recursion", cost_after]
   claim identical(result.room, old room), result.footprint == footprint, result.start == start
 
@@ -38,7 +39,7 @@ pub fn Reach.explore(take room: Room, footprint: Footprint, start: Pose) -> Reac
   index = RectIndex.new(areas.map(area => area.rect))
   visits = search(room, footprint, start, areas, index)
   proof search_is_complete(room, footprint, start, areas, visits)
-  Reach { room, footprint, start, areas, index, visits }
+  Sliding { room, footprint, start, areas, index, visits }
 }
 
 // Dijkstra's algorithm, with one way into each area. So routes are short, but not always shortest.
@@ -160,7 +161,7 @@ fn cost_after(visit: Visit, footprint: Footprint, to: Pose) -> Int {
 }
 
 // A route from the start to the goal's nearest stop that has one, or none if there isn't any.
-pub fn Reach.route_to(self, goal: Goal) -> List<Pose>? {
+pub fn Sliding.route_to(self, goal: Goal) -> List<Pose>? {
   claim never panics except ["deep recursion", cost_after]
   claim if result is some(poses) { leads_to(@room, @footprint, :sliding, @start, goal, poses) }
   claim if result is some(poses) {
@@ -185,7 +186,7 @@ pub fn Reach.route_to(self, goal: Goal) -> List<Pose>? {
 }
 
 // Whether there's a route to the goal, which is much quicker to tell than the route is to make.
-pub fn Reach.gets_to(self, goal: Goal) -> Bool {
+pub fn Sliding.gets_to(self, goal: Goal) -> Bool {
   claim if is_reachable(@room, @footprint, :sliding, @start, goal) { result }
 
   // A route is a list, so one is only known to exist if there's memory enough to make it.
@@ -194,14 +195,14 @@ pub fn Reach.gets_to(self, goal: Goal) -> Bool {
   @best_area_for(goal) is not none
 }
 
-fn Reach.visit(self, area: Size) -> Visit {
+fn Sliding.visit(self, area: Size) -> Visit {
   proved require area < @visits.size, @visits[area] is not none
 
   @visits[area] else panic("the area was visited")
 }
 
 // The visited area with the stop that's nearest to the goal, and the cheapest if there are several.
-fn Reach.best_area_for(self, goal: Goal) -> Size? {
+fn Sliding.best_area_for(self, goal: Goal) -> Size? {
   claim if result is some(area) {
     area < @areas.size
       and @visits[area] is not none
@@ -224,7 +225,7 @@ fn Reach.best_area_for(self, goal: Goal) -> Size? {
 }
 
 // The poses where the search entered each area on its way to `end`, which is in the area `last`.
-fn Reach.waypoints(self, last: Size, end: Point) -> List<Pose> {
+fn Sliding.waypoints(self, last: Size, end: Point) -> List<Pose> {
   proved require last < @areas.size, @visits[last] is not none, @areas[last].rect.has(end)
   claim never panics
   claim are_waypoints(@room, @footprint, result), result[0] == @start
