@@ -8,10 +8,10 @@ import ./flood {
   can_enter, flood, is_closed, is_entered_from, is_flooded, lead_back, route_is_flooded,
 }
 import ./geometry { Point, Rect }
-import ./goal { Goal, ends_nearest, is_reachable, leads_to }
+import ./goal { Goal, check_route, ends_nearest, is_reachable, leads_to }
 import ./robot { Footprint, Heading, Pose }
 import ./room { Room }
-import ./route { can_follow, direction, has_slide, is_route, is_step, keeps_lane, never_slides }
+import ./route { direction, is_route, is_step, keeps_lane, never_slides }
 import ./strip { Strip, is_held, lane_of }
 import ./turning_lanes { turning_places }
 
@@ -49,15 +49,7 @@ pub fn Driving.route_to(self, goal: Goal) -> List<Pose>? {
 
   arrival = try @best_arrival(goal)
   poses = @traced_back(arrival, goal)
-
-  // So the check below always passes. It's cheap, and stays as a last defense for the robot.
-  prove leads_to(@room, @footprint, :driving_only, @start, goal, poses)
-  is_at_goal =
-    poses.last() is some(end) and goal.stops(@room).has(end.at) and goal.accepts(end.heading)
-  if not (is_at_goal and can_follow(@room, @footprint, @start, poses)) or has_slide(poses) {
-    panic("a planned route is clear, doesn't slide, and ends at its goal")
-  }
-
+  check_route(@room, @footprint, :driving_only, @start, goal, poses)
   poses
 }
 

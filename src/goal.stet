@@ -2,7 +2,7 @@
 import ./geometry { Point, Rect, millimeters_between }
 import ./robot { Extent, Footprint, Heading, Motion, Pose, as_seen }
 import ./room { Room }
-import ./route { is_route, never_slides }
+import ./route { can_follow, has_slide, is_route, never_slides }
 
 // Where the robot has to get to. With no heading, any will do. With one, the robot may stop up to
 // `stop_short` before it.
@@ -95,5 +95,25 @@ pub spec fn ends_nearest(
     if leads_to(room, footprint, motion, start, goal, other) {
       goal.shortfall(end.at) <= goal.shortfall(other[other.size - 1].at)
     }
+  }
+}
+
+// Each caller proves that this check passes. It's cheap, and stays as a last defense for the robot.
+pub fn check_route(
+  room: Room,
+  footprint: Footprint,
+  motion: Motion,
+  start: Pose,
+  goal: Goal,
+  poses: [Pose],
+) {
+  proved require leads_to(room, footprint, motion, start, goal, poses)
+  claim never panics except ["deep recursion"]
+
+  is_at_goal =
+    poses.last() is some(end) and goal.stops(room).has(end.at) and goal.accepts(end.heading)
+  moves_rightly = motion is :sliding or not has_slide(poses)
+  if not (is_at_goal and moves_rightly and can_follow(room, footprint, start, poses)) {
+    panic("a planned route is clear, slides only if it may, and ends at its goal")
   }
 }

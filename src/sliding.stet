@@ -6,13 +6,11 @@ import ./circle { Circle }
 import ./free_areas { FreeArea, free_areas }
 import ./frontier { Depth, Frontier, Visit }
 import ./geometry { Point, millimeters_between }
-import ./goal { Goal, ends_nearest, is_reachable, leads_to }
+import ./goal { Goal, check_route, ends_nearest, is_reachable, leads_to }
 import ./rect_index { RectIndex, z_order }
 import ./robot { Footprint, Pose }
 import ./room { Room }
-import ./route {
-  are_waypoints, can_follow, is_between, is_hop, is_route, is_step, never_slides, straightened,
-}
+import ./route { are_waypoints, is_between, is_hop, is_route, is_step, never_slides, straightened }
 import ./turning { turning_spot }
 
 pub type Sliding {
@@ -173,15 +171,7 @@ pub fn Sliding.route_to(self, goal: Goal) -> List<Pose>? {
   last = try @best_area_for(goal)
   stop = @areas[last].rect.nearest_to(goal.at)
   poses = straightened(@room, @footprint, @waypoints(last, stop))
-
-  // So the check below always passes. It's cheap, and stays as a last defense for the robot.
-  prove leads_to(@room, @footprint, :sliding, @start, goal, poses)
-  is_at_goal =
-    poses.last() is some(end) and goal.stops(@room).has(end.at) and goal.accepts(end.heading)
-  if not (is_at_goal and can_follow(@room, @footprint, @start, poses)) {
-    panic("a planned route is clear, and ends at its goal")
-  }
-
+  check_route(@room, @footprint, :sliding, @start, goal, poses)
   poses
 }
 
