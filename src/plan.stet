@@ -10,9 +10,10 @@ import ./robot { Footprint, Motion, Pose }
 import ./room { Room }
 import ./route { can_follow, is_route, route_is_in_range }
 
-// A goal, and the route that leads there today, if there is one, with or without room to turn at
-// its end.
-pub data Trip { goal: Goal, route: List<Pose>?, has_room_to_turn: Bool }
+// A goal, and whether the load gets there today.
+pub data Trip { goal: Goal, outcome: Outcome }
+
+pub type Outcome = reached(route: List<Pose>, has_room_to_turn: Bool) | unreachable
 
 pub type Plan {
   pub readonly room: Room,
@@ -30,11 +31,11 @@ pub spec fn is_right(
   start: Pose,
   trip: Trip,
 ) -> Bool {
-  match trip.route {
-    some(route) => leads_to(room, footprint, motion, start, trip.goal, route)
+  match trip.outcome {
+    :reached(route, has_room_to_turn) => leads_to(room, footprint, motion, start, trip.goal, route)
       and ends_nearest(room, footprint, motion, start, trip.goal, route)
-      and trip.has_room_to_turn == may_turn_after(room, footprint, route)
-    none => not is_reachable(room, footprint, motion, start, trip.goal)
+      and has_room_to_turn == may_turn_after(room, footprint, route)
+    :unreachable => not is_reachable(room, footprint, motion, start, trip.goal)
   }
 }
 
@@ -52,9 +53,9 @@ pub fn Plan.new(
 
   search = Search.explore(room, footprint, motion, start)
   trips = goals.map(goal => {
-    route = search.route_to(goal)
-    has_room_to_turn = route is some(poses) and can_turn_after(room, footprint, poses)
-    Trip { goal, route, has_room_to_turn }
+    route = search.route_to(goal) else return Trip { goal, outcome: :unreachable }
+    has_room_to_turn = can_turn_after(room, footprint, route)
+    Trip { goal, outcome: :reached(route, has_room_to_turn) }
   })
 
   Plan { room, footprint, motion, start, trips }
@@ -98,10 +99,12 @@ fn Search.route_to(self, goal: Goal) -> List<Pose>? {
   }
 }
 
+// What new obstacles do to a trip. A goal that's `still_reachable` needs a detour, loses its room
+// to turn, or both. If it does neither, it's `unharmed`.
 pub type Impact =
   | already_unreachable
-  | same_route(loses_room_to_turn: Bool)
-  | detour(route: List<Pose>, loses_room_to_turn: Bool)
+  | unharmed
+  | still_reachable(route: List<Pose>, is_detour: Bool, loses_room_to_turn: Bool)
   | cut_off
 
 pub spec fn Plan.is_impact(self, changed: Room, trip: Trip, impact: Impact) -> Bool {
@@ -109,34 +112,33 @@ pub spec fn Plan.is_impact(self, changed: Room, trip: Trip, impact: Impact) -> B
   is_still_reachable = is_reachable(changed, @footprint, @motion, @start, trip.goal)
   match impact {
     :already_unreachable => not was_reachable and not is_still_reachable
-    :same_route(loses_room) => was_reachable
-      and trip.route is some(route)
+    :unharmed => was_reachable
+      and trip.outcome is :reached(route, _)
       and leads_to(changed, @footprint, @motion, @start, trip.goal, route)
       and ends_nearest(changed, @footprint, @motion, @start, trip.goal, route)
-      and loses_room == @takes_room_to_turn(changed, trip, route)
-    :detour(detour, loses_room) => was_reachable
-      and trip.route is some(route)
-      and not is_route(changed, @footprint, @start, route)
-      and leads_to(changed, @footprint, @motion, @start, trip.goal, detour)
-      and ends_nearest(changed, @footprint, @motion, @start, trip.goal, detour)
-      and loses_room == @takes_room_to_turn(changed, trip, detour)
+      and not @takes_room_to_turn(changed, route, route)
+    :still_reachable(after, is_detour, loses_room) => was_reachable
+      and trip.outcome is :reached(route, _)
+      and leads_to(changed, @footprint, @motion, @start, trip.goal, after)
+      and ends_nearest(changed, @footprint, @motion, @start, trip.goal, after)
+      and is_detour != is_route(changed, @footprint, @start, route)
+      and loses_room == @takes_room_to_turn(changed, route, after)
+      and (is_detour or (after == route and loses_room))
     :cut_off => was_reachable and not is_still_reachable
   }
 }
 
 // Whether the robot has room to turn at the end of today's route, but none at the end of `after`.
-spec fn Plan.takes_room_to_turn(self, changed: Room, trip: Trip, after: [Pose]) -> Bool {
-  trip.route is some(route)
-    and may_turn_after(@room, @footprint, route)
-    and not may_turn_after(changed, @footprint, after)
+spec fn Plan.takes_room_to_turn(self, changed: Room, route: [Pose], after: [Pose]) -> Bool {
+  may_turn_after(@room, @footprint, route) and not may_turn_after(changed, @footprint, after)
 }
 
 // Whether the new obstacles cut the goal off, block its route or take its room to turn.
 pub spec fn Plan.is_harmed(self, changed: Room, trip: Trip) -> Bool {
-  trip.route is some(route)
+  trip.outcome is :reached(route, _)
     and (not is_reachable(changed, @footprint, @motion, @start, trip.goal)
       or not is_route(changed, @footprint, @start, route)
-      or @takes_room_to_turn(changed, trip, route))
+      or @takes_room_to_turn(changed, route, route))
 }
 
 // The impact on each trip, where `changed` is this plan's room with new obstacles in it.
@@ -151,37 +153,50 @@ pub fn Plan.impacts(self, changed: Room) -> List<Impact> {
   for trip in @trips {
     invariant if search is some(explored) { explored.is_for(changed, @footprint, @motion, @start) }
 
-    proof more_barriers_never_help(@room, changed, @footprint, @motion, @start, trip.goal)
-    some(route) = trip.route else {
-      found.push(:already_unreachable)
-      continue
-    }
-
-    if can_follow(changed, @footprint, @start, route) {
-      proof hidden_goal_is_cut_off(@room, changed, @footprint, @motion, @start, trip.goal, route)
-      found.push(
-        if changed.can_see(route[route.size - 1].at, trip.goal.at) {
-          :same_route(trip.has_room_to_turn and not can_turn_after(changed, @footprint, route))
-        } else {
-          :cut_off
-        }
-      )
-
-      continue
-    }
-
-    if search is none {
-      search = Search.explore(changed, @footprint, @motion, @start)
-    }
-
-    found.push(
-      if search?.route_to(trip.goal) is some(detour) {
-        :detour(detour, trip.has_room_to_turn and not can_turn_after(changed, @footprint, detour))
-      } else {
-        :cut_off
-      }
-    )
+    found.push(@impact_on(trip, changed, edit search))
   }
 
   found
+}
+
+fn Plan.impact_on(self, trip: Trip, changed: Room, edit search: Search?) -> Impact {
+  proved require changed.has_all_of(@room), is_right(@room, @footprint, @motion, @start, trip)
+  proved require if search is some(explored) {
+    explored.is_for(changed, @footprint, @motion, @start)
+  }
+
+  claim if search is some(explored) { explored.is_for(changed, @footprint, @motion, @start) }
+  claim @is_impact(changed, trip, result)
+
+  proof more_barriers_never_help(@room, changed, @footprint, @motion, @start, trip.goal)
+  :reached(route, had_room) = trip.outcome else return :already_unreachable
+
+  if can_follow(changed, @footprint, @start, route) {
+    // A goal that's now hidden from its stop needs no new search. No nearer stop had a route, new
+    // obstacles can't give it one, and what hides the goal here also hides it from farther back.
+    proof hidden_goal_is_cut_off(@room, changed, @footprint, @motion, @start, trip.goal, route)
+    if not changed.can_see(route[route.size - 1].at, trip.goal.at) { return :cut_off }
+    return @impact_of_taking(route, changed, had_room, is_detour: false)
+  }
+
+  if search is none {
+    search = Search.explore(changed, @footprint, @motion, @start)
+  }
+
+  detour = search?.route_to(trip.goal) else return :cut_off
+  @impact_of_taking(detour, changed, had_room, is_detour: true)
+}
+
+// The impact on a trip whose goal is still reached, by this route.
+fn Plan.impact_of_taking(
+  self,
+  route: [Pose],
+  changed: Room,
+  had_room_to_turn: Bool,
+  is_detour: Bool,
+) -> Impact {
+  proved require is_route(changed, @footprint, @start, route)
+
+  loses_room = had_room_to_turn and not can_turn_after(changed, @footprint, route)
+  if is_detour or loses_room { :still_reachable(route, is_detour, loses_room) } else { :unharmed }
 }

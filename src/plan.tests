@@ -22,13 +22,17 @@ test "a post cuts off what the model loses, and opens nothing" {
 
   for i, impact in plan.impacts(changed) {
     target = Pose { at: goals[i].at, heading: :west }
-    expect (impact is :already_unreachable) == (plan.trips[i].route is none)
+    :reached(before, _) = plan.trips[i].outcome else {
+      expect impact is :already_unreachable and after.route_to(goals[i]) is none
+      continue
+    }
+
     match impact {
-      :already_unreachable => expect after.route_to(goals[i]) is none
+      :already_unreachable => panic("the goal has a route today")
       :cut_off => expect not reachable.has(target)
-      :same_route(_) => model.expect_clear(plan.trips[i].route else [])
-      :detour(route, _) => {
-        expect not model.is_clear(plan.trips[i].route else [])
+      :unharmed => model.expect_clear(before)
+      :still_reachable(route, is_detour, _) => {
+        expect if is_detour { not model.is_clear(before) } else { route == before }
         expect route.first() == scene.start and route.last() == target
         model.expect_clear(route)
         expect motion is :sliding or not has_slide(route)

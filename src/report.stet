@@ -69,7 +69,7 @@ spec fn is_among(rect: Rect, blocks: [Block]) -> Bool {
 fn load_section(layout: Layout, load: Load, plan: Plan) -> Text {
   proved require is_plan_for(layout, load, plan)
 
-  reached_count = plan.trips.count(trip => trip.route is not none)
+  reached_count = plan.trips.count(trip => trip.outcome is :reached(_, _))
   total = station_count(plan.trips.size)
   manner = if load.slides { "" } else { " without sliding" }
 
@@ -83,9 +83,9 @@ fn load_section(layout: Layout, load: Load, plan: Plan) -> Text {
   var text = "Load {load.name}: reaches {reached_count} of {total}{manner}\n"
   for i, trip in plan.trips {
     name = layout.stations[i].name
-    if trip.route is some(route) {
+    if trip.outcome is :reached(route, has_room_to_turn) {
       proof route_is_in_range(plan.room, plan.footprint, route)
-      turning = if trip.has_room_to_turn { "room to turn" } else { "no room to turn" }
+      turning = if has_room_to_turn { "room to turn" } else { "no room to turn" }
       text.add("  {name}: reachable{shortfall(route, trip.goal)}, with {turning} there\n")
       text.add(directions(route, "    "))
     } else {
@@ -130,20 +130,17 @@ fn station_lines(name: Str, plan: Plan, changed: Room, trip: Trip, impact: Impac
   proved require plan.trips.has(trip), plan.is_impact(changed, trip, impact)
   claim (result.size > 0) == plan.is_harmed(changed, trip)
 
-  no_room = ", but loses its room to turn"
   match impact {
-    :already_unreachable | :same_route(false) => ""
+    :already_unreachable | :unharmed => ""
     :cut_off => "    {name}: cut off\n"
-    :same_route(true) => {
-      route = trip.route else panic("a route that stays was there before")
+    :still_reachable(route, is_detour, loses_room) => {
       proof route_is_in_range(changed, plan.footprint, route)
-      "    {name}: still reachable{shortfall(route, trip.goal)}{no_room}\n"
-    }
-    :detour(route, loses_room) => {
-      proof route_is_in_range(changed, plan.footprint, route)
-      ending = if loses_room { no_room } else { "" }
-      "    {name}: still reachable{shortfall(route, trip.goal)}, by another route{ending}\n"
-        + directions(route, "      ")
+      var text = "    {name}: still reachable{shortfall(route, trip.goal)}"
+      if is_detour { text.add(", by another route") }
+      if loses_room { text.add(", but loses its room to turn") }
+      text.add("\n")
+      if is_detour { text.add(directions(route, "      ")) }
+      text
     }
   }
 }

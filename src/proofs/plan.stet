@@ -17,7 +17,7 @@ pub proof fn adding_obstacles_never_helps(
   claim if Plan.new(Room.new(floor, fewer), footprint, motion, start, goals) returns before {
     if Plan.new(Room.new(floor, more), footprint, motion, start, goals) returns after {
       every i in 0..goals.size {
-        if after.trips[i].route is not none { before.trips[i].route is not none }
+        if after.trips[i].outcome is :reached(_, _) { before.trips[i].outcome is :reached(_, _) }
       }
     }
   } by {
@@ -41,14 +41,14 @@ pub proof fn adding_obstacles_never_helps(
 // However far short the robot may stop, it never reaches a goal that's off the floor or inside an
 // obstacle.
 pub proof fn buried_goals_are_never_reached(plan: Plan, trip: Trip) {
-  require plan.trips.has(trip), trip.route is not none
+  require plan.trips.has(trip), trip.outcome is :reached(_, _)
   claim plan.room.floor.has(trip.goal.at)
   claim every barrier in plan.room.barriers.rects {
     not (barrier.west < trip.goal.at.x < barrier.east
       and barrier.south < trip.goal.at.y < barrier.north)
   }
 
-  if trip.route is some(route) {
+  if trip.outcome is :reached(route, _) {
     stop = route[route.size - 1]
     prove plan.room.may_stand(plan.footprint, stop)
     prove plan.room.may_see(stop.at, trip.goal.at)
@@ -67,7 +67,7 @@ pub proof fn sliding_never_hurts(room: Room, footprint: Footprint, start: Pose, 
   claim if Plan.new(room, footprint, :driving_only, start, goals) returns driven {
     if Plan.new(room, footprint, :sliding, start, goals) returns slid {
       every i in 0..goals.size {
-        if driven.trips[i].route is not none { slid.trips[i].route is not none }
+        if driven.trips[i].outcome is :reached(_, _) { slid.trips[i].outcome is :reached(_, _) }
       }
     }
   }
