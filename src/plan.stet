@@ -5,15 +5,16 @@ import ./circle { Circle }
 import ./driving { Driving }
 import ./geometry { Rect, are_in_range }
 import ./goal { Goal, ends_nearest, is_reachable, leads_to }
-import ./sliding { Sliding }
+import ./reason { Reason, why_unreachable }
 import ./robot { Footprint, Motion, Pose }
 import ./room { Room }
 import ./route { can_follow, is_route, route_is_in_range }
+import ./sliding { Sliding }
 
-// A goal, and whether the load gets there today.
+// A goal, and how the load gets there today, or why it doesn't.
 pub data Trip { goal: Goal, outcome: Outcome }
 
-pub type Outcome = reached(route: List<Pose>, has_room_to_turn: Bool) | unreachable
+pub type Outcome = reached(route: List<Pose>, has_room_to_turn: Bool) | unreachable(Reason)
 
 pub type Plan {
   pub readonly room: Room,
@@ -35,7 +36,8 @@ pub spec fn is_right(
     :reached(route, has_room_to_turn) => leads_to(room, footprint, motion, start, trip.goal, route)
       and ends_nearest(room, footprint, motion, start, trip.goal, route)
       and has_room_to_turn == may_turn_after(room, footprint, route)
-    :unreachable => not is_reachable(room, footprint, motion, start, trip.goal)
+    :unreachable(reason) => not is_reachable(room, footprint, motion, start, trip.goal)
+      and reason.holds(room, footprint, motion, start, trip.goal)
   }
 }
 
@@ -51,14 +53,38 @@ pub fn Plan.new(
   claim result.trips.size == goals.size
   claim every i in 0..goals.size { result.trips[i].goal == goals[i] }
 
-  search = Search.explore(room, footprint, motion, start)
-  trips = goals.map(goal => {
-    route = search.route_to(goal) else return Trip { goal, outcome: :unreachable }
-    has_room_to_turn = can_turn_after(room, footprint, route)
-    Trip { goal, outcome: :reached(route, has_room_to_turn) }
-  })
+  routes = routes_to(room, footprint, motion, start, goals)
+
+  // This second search is only needed to say why a goal is out of reach.
+  by_sliding: Sliding? = if motion is :driving_only and routes.any(route => route is none) {
+    Sliding.explore(room, footprint, start)
+  } else {
+    none
+  }
+
+  var trips = List<Trip>()
+  for i, goal in goals {
+    outcome: Outcome = match routes[i] {
+      some(route) => :reached(route, can_turn_after(room, footprint, route))
+      none => :unreachable(why_unreachable(room, footprint, start, goal, by_sliding))
+    }
+
+    trips.push(Trip { goal, outcome })
+  }
 
   Plan { room, footprint, motion, start, trips }
+}
+
+// A search can be large, so this one is dropped before `Plan.new` starts another.
+fn routes_to(
+  room: Room,
+  footprint: Footprint,
+  motion: Motion,
+  start: Pose,
+  goals: [Goal],
+) -> List<List<Pose>?> {
+  search = Search.explore(room, footprint, motion, start)
+  goals.map(goal => search.route_to(goal))
 }
 
 spec fn may_turn_after(room: Room, footprint: Footprint, route: [Pose]) -> Bool {

@@ -1,7 +1,9 @@
 import random
+import ./geometry { Point }
 import ./model { Model }
+import ./robot { Extent }
 import ./route { has_slide }
-import ./samples { points_of, random_post, scattered_scene, small_floor }
+import ./samples { points_of, pose, random_post, rect, scattered_scene, small_floor }
 
 test "a post cuts off what the model loses, and opens nothing" {
   motion = each(Motion.all)
@@ -39,4 +41,23 @@ test "a post cuts off what the model loses, and opens nothing" {
       }
     }
   }
+}
+
+// The outcome for a dock on the east wall, at x = 100, with a fence right across the floor.
+fn fenced_dock(fence_x: Int, stop_short: Extent) -> Outcome {
+  room = Room.new(rect(0, 0, 100, 20), [rect(fence_x, 0, fence_x, 20)])
+  footprint = Footprint { front: 3, back: 1, left: 1, right: 1 }
+  dock = Goal { at: Point { x: 100, y: 10 }, heading: :east, stop_short }
+  Plan.new(room, footprint, :sliding, pose(10, 10, :east), [dock]).trips[0].outcome
+}
+
+test "a load doesn't fit at a station only if it fits at none of its stops" {
+  // Behind the fence, the load fits up to x = 96.
+  expect fenced_dock(fence_x: 50, stop_short: 3) == :unreachable(:blocked_station)
+  expect fenced_dock(fence_x: 50, stop_short: 4) == :unreachable(:no_route)
+  expect fenced_dock(fence_x: 50, stop_short: 50) == :unreachable(:no_route)
+}
+
+test "a load that fits only on the far side of a fence doesn't fit at the station" {
+  expect fenced_dock(fence_x: 97, stop_short: 50) == :unreachable(:blocked_station)
 }

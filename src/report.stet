@@ -1,11 +1,10 @@
-// Words the results for a reader.
-import ./free_areas { fits_somewhere }
+// Asks for each load's plan and each proposal's impacts, and words them for a reader.
 import ./geometry { Point, Rect, are_in_range }
-import ./goal { Goal, is_reachable }
+import ./goal { Goal }
 import ./layout { Block, Layout, Load }
 import ./plan { Impact, Plan, Trip }
-import ./sliding { Sliding }
-import ./robot { Heading, Pose }
+import ./reason { Reason }
+import ./robot { Pose }
 import ./room { Room, walls }
 import ./route { direction, is_in_range, route_is_in_range }
 
@@ -72,24 +71,17 @@ fn load_section(layout: Layout, load: Load, plan: Plan) -> Text {
   reached_count = plan.trips.count(trip => trip.outcome is :reached(_, _))
   total = station_count(plan.trips.size)
   manner = if load.slides { "" } else { " without sliding" }
-
-  // This second search is only needed to say why a station is out of reach.
-  by_sliding: Sliding? = if not load.slides and reached_count < plan.trips.size {
-    Sliding.explore(plan.room, plan.footprint, plan.start)
-  } else {
-    none
-  }
-
   var text = "Load {load.name}: reaches {reached_count} of {total}{manner}\n"
   for i, trip in plan.trips {
     name = layout.stations[i].name
-    if trip.outcome is :reached(route, has_room_to_turn) {
-      proof route_is_in_range(plan.room, plan.footprint, route)
-      turning = if has_room_to_turn { "room to turn" } else { "no room to turn" }
-      text.add("  {name}: reachable{shortfall(route, trip.goal)}, with {turning} there\n")
-      text.add(directions(route, "    "))
-    } else {
-      text.add("  {name}: unreachable, {why_unreachable(plan, trip.goal, by_sliding).words}\n")
+    match trip.outcome {
+      :reached(route, has_room_to_turn) => {
+        proof route_is_in_range(plan.room, plan.footprint, route)
+        turning = if has_room_to_turn { "room to turn" } else { "no room to turn" }
+        text.add("  {name}: reachable{shortfall_words(route, trip.goal)}, with {turning} there\n")
+        text.add(directions(route, "    "))
+      }
+      :unreachable(reason) => text.add("  {name}: unreachable, {reason_words(reason)}\n")
     }
   }
 
@@ -135,7 +127,7 @@ fn station_lines(name: Str, plan: Plan, changed: Room, trip: Trip, impact: Impac
     :cut_off => "    {name}: cut off\n"
     :still_reachable(route, is_detour, loses_room) => {
       proof route_is_in_range(changed, plan.footprint, route)
-      var text = "    {name}: still reachable{shortfall(route, trip.goal)}"
+      var text = "    {name}: still reachable{shortfall_words(route, trip.goal)}"
       if is_detour { text.add(", by another route") }
       if loses_room { text.add(", but loses its room to turn") }
       text.add("\n")
@@ -146,55 +138,18 @@ fn station_lines(name: Str, plan: Plan, changed: Room, trip: Trip, impact: Impac
 }
 
 // How far from the goal the route ends, or nothing if it gets all the way.
-fn shortfall(route: [Pose], goal: Goal) -> Text {
+fn shortfall_words(route: [Pose], goal: Goal) -> Text {
   proved require route.size > 0, is_in_range(route)
 
   distance = route[route.size - 1].at.distance_to(goal.at)
   if distance == 0 { "" } else { " {distance} mm short" }
 }
 
-table Reason      | words: Str {
-  blocked_start   | "the load doesn't fit at the start"
-  blocked_station | "the load doesn't fit there"
-  no_route        | "the load fits there but has no route"
-  only_by_sliding | "the load could get there only by sliding"
-}
-
-fn why_unreachable(plan: Plan, goal: Goal, by_sliding: Sliding?) -> Reason {
-  proved require not is_reachable(plan.room, plan.footprint, plan.motion, plan.start, goal)
-  proved require match by_sliding {
-    some(sliding) =>
-      plan.motion is :driving_only and sliding.is_for(plan.room, plan.footprint, plan.start)
-    none => plan.motion is :sliding
-  }
-
-  spec can_slide = is_reachable(plan.room, plan.footprint, :sliding, plan.start, goal)
-  spec can_start = plan.room.may_stand(plan.footprint, plan.start)
-  spec can_end = any stop: Pose {
-    goal.allows(plan.room, stop) and plan.room.may_stand(plan.footprint, stop)
-  }
-
-  claim match result {
-    :blocked_start => not can_start
-    :blocked_station => can_start and not can_end
-    :no_route => can_start and can_end and not can_slide
-    :only_by_sliding => by_sliding is some(sliding) and sliding.gets_to(goal)
-  }
-
-  stops = goal.stops(plan.room)
-  fits_there = Heading.all.any(heading => {
-    goal.accepts(heading) and fits_somewhere(plan.room, plan.footprint, heading, stops)
-  })
-
-  if not plan.room.can_stand(plan.footprint, plan.start) {
-    :blocked_start
-  } else if not fits_there {
-    :blocked_station
-  } else if by_sliding is some(sliding) and sliding.gets_to(goal) {
-    :only_by_sliding
-  } else {
-    :no_route
-  }
+table reason_words(reason: Reason) -> Str {
+  :blocked_start   => "the load doesn't fit at the start"
+  :blocked_station => "the load doesn't fit there"
+  :no_route        => "the load fits there but has no route"
+  :only_by_sliding => "the load could get there only by sliding"
 }
 
 // One line for each pose of a route.

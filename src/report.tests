@@ -1,5 +1,4 @@
-import ./robot { Footprint }
-import ./samples { pose, rect }
+import ./samples { pose }
 
 test "a move is named by where it goes, as the robot sees it" {
   route = [
@@ -23,23 +22,4 @@ test "a move is named by where it goes, as the robot sees it" {
     slide left 2 mm to (6, 6)
 
     """
-}
-
-test "a load doesn't fit at a station only if it fits at none of its stops" {
-  // A fence closes off the east end, where the load fits up to x = 96.
-  room = Room.new(rect(0, 0, 100, 20), [rect(50, 0, 50, 20)])
-  footprint = Footprint { front: 3, back: 1, left: 1, right: 1 }
-  plan = Plan.new(room, footprint, :sliding, pose(10, 10, :east), [])
-  dock = Goal { at: Point { x: 100, y: 10 }, heading: :east }
-  expect why_unreachable(plan, Goal { ..dock, stop_short: 3 }, none) == :blocked_station
-  expect why_unreachable(plan, Goal { ..dock, stop_short: 4 }, none) == :no_route
-  expect why_unreachable(plan, Goal { ..dock, stop_short: 50 }, none) == :no_route
-}
-
-test "a load that fits only on the far side of a fence doesn't fit at the station" {
-  room = Room.new(rect(0, 0, 100, 20), [rect(97, 0, 97, 20)])
-  footprint = Footprint { front: 3, back: 1, left: 1, right: 1 }
-  plan = Plan.new(room, footprint, :sliding, pose(10, 10, :east), [])
-  dock = Goal { at: Point { x: 100, y: 10 }, heading: :east, stop_short: 50 }
-  expect why_unreachable(plan, dock, none) == :blocked_station
 }
