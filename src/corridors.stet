@@ -2,7 +2,7 @@
 // and blocked just beyond. So a robot that doesn't turn can drive all of its lane, and no farther.
 part proofs/corridors
 
-import ./free_areas { hole_to_cut, is_apart, is_in_any }
+import ./cutting { is_apart, is_full_length, is_in_any, uncovered }
 import ./geometry { Point, Rect }
 import ./robot { Footprint, Heading, Pose }
 import ./room { Room }
@@ -34,7 +34,7 @@ pub fn corridors(room: Room, footprint: Footprint, heading: Heading) -> List<Str
     upright(heading, footprint.forbidden_area(heading, barrier))
   })
 
-  free = columns(upright(heading, room.floor), forbidden)
+  free = uncovered(upright(heading, room.floor), forbidden, :columns)
   strips = free.map(rect => Strip.of_upright(heading, rect))
   prove every rect in free {
     is_corridor(room, footprint, Strip.of_upright(heading, rect))
@@ -56,43 +56,4 @@ pub fn corridors(room: Room, footprint: Footprint, heading: Heading) -> List<Str
   }
 
   wide
-}
-
-// Rectangles that make up the part of `region` that's in none of `holes`. Each goes as far north
-// and south as it can, since `without` only cuts from west to east along the hole's own edges.
-fn columns(region: Rect, holes: [Rect]) -> List<Rect> {
-  proved require region.is_in_range()
-  claim every rect in result { region.encloses(rect) and is_apart(rect, holes) }
-  claim every rect in result { is_full_length(rect, region, holes) }
-  claim every at: Point {
-    if region.has(at) and not is_in_any(at, holes) { is_in_any(at, result) }
-  }
-
-  decreases region.width_plus_depth()
-
-  inside = holes.filter(hole => hole.meets(region))
-  if inside.is_empty() { return [region] }
-
-  pieces = region.without(hole_to_cut(region, inside))
-  var rects = List<Rect>()
-  for done, piece in pieces {
-    invariant every at: Point {
-      if is_in_any(at, pieces[..done]) and not is_in_any(at, inside) { is_in_any(at, rects) }
-    }
-
-    rects.append(columns(piece, inside))
-  }
-
-  rects
-}
-
-// Whether each point just north or south of `rect` is outside the region, or in a hole.
-spec fn is_full_length(rect: Rect, region: Rect, holes: [Rect]) -> Bool {
-  every at: Point {
-    if region.has(at)
-        and rect.west <= at.x <= rect.east
-        and (at.y == rect.south - 1 or at.y == rect.north + 1) {
-      is_in_any(at, holes)
-    }
-  }
 }
