@@ -11,7 +11,9 @@ import ./route { direction, is_in_range, route_is_in_range }
 pub fn report(layout: Layout) -> Text {
   claim terminates
 
-  // `cost_after` could overflow, but only on a way through some 750 million areas.
+  // `cost_after` has to stay in this list, even if `stet prove` calls it needless, since the claim
+  // isn't proved without it. Its sum could overflow on a way through some 750 million areas, and
+  // nothing limits how many there are.
   claim never panics except ["deep recursion", sliding.cost_after]
 
   room = Room.new(layout.floor.rect(), rects(layout.obstacles))
