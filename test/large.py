@@ -17,6 +17,7 @@ from collections import defaultdict, deque
 
 SIDE = int(sys.argv[1]) if len(sys.argv) > 1 else 100
 PITCH = 5000
+WIDTH = (SIDE + 1) * PITCH
 HEADINGS = ["east", "north", "west", "south"]
 SIDES = ["west", "south", "east", "north"]
 MOVES = ["drive forward", "slide left", "drive backward", "slide right"]
@@ -27,63 +28,86 @@ def block(west, south, east, north):
     return {"west": west, "south": south, "east": east, "north": north}
 
 
-def make_layout():
-    """A grid of uneven racks. Each load fits fewer of the aisles and crossings than the last."""
-    rng = random.Random(1)
+def square(x, y, half):
+    return block(x - half, y - half, x + half, y + half)
 
-    def crossing():
-        return rng.randrange(1, SIDE) * PITCH, rng.randrange(1, SIDE) * PITCH
 
-    racks = []
-    for x in range(PITCH, SIDE * PITCH + 1, PITCH):
-        for y in range(PITCH, SIDE * PITCH + 1, PITCH):
+def station_at(name, x, y, heading):
+    return {"name": name, "x": x, "y": y, "heading": heading}
+
+
+def dock_at(name, x, y, heading):
+    """A station with the largest allowance for stopping short."""
+    return {**station_at(name, x, y, heading), "stop_short": 10**9}
+
+
+def crossing(rng):
+    return rng.randrange(1, SIDE) * PITCH, rng.randrange(1, SIDE) * PITCH
+
+
+def uneven_racks(rng):
+    for x in range(PITCH, WIDTH, PITCH):
+        for y in range(PITCH, WIDTH, PITCH):
             west, south, east, north = (rng.randrange(550, 1300) for _ in range(4))
-            racks.append(block(x + west, y + south, x + PITCH - east, y + PITCH - north))
+            yield block(x + west, y + south, x + PITCH - east, y + PITCH - north)
 
-    stations = []
-    for number in range(200):
-        x, y = crossing()
-        stations.append({"name": f"s{number}", "x": x, "y": y, "heading": rng.choice(HEADINGS)})
 
-    # The first proposal is sure to cut a station off, since it lies on one.
-    spots = [(stations[0]["x"], stations[0]["y"])] + [crossing() for _ in range(3)]
-    proposals = [
-        {"name": f"p{number}", "obstacles": [block(x - 600, y - 600, x + 600, y + 600)]}
-        for number, (x, y) in enumerate(spots)
-    ]
+def bars_around(x, y):
+    """Closes the four aisles that lead to a crossing, and leaves room for a load inside."""
+    for side in [-PITCH // 2, PITCH // 2]:
+        yield block(x + side, y - 1300, x + side, y + 1300)
+        yield block(x - 1300, y + side, x + 1300, y + side)
 
-    # It also bars the four aisles around another station, where a load still fits.
-    x, y, half = stations[1]["x"], stations[1]["y"], PITCH // 2
-    for side in [-half, half]:
-        proposals[0]["obstacles"] += [
-            block(x + side, y - 1300, x + side, y + 1300),
-            block(x - 1300, y + side, x + 1300, y + side),
-        ]
 
-    # These have the largest allowance, but they're in a rack, or 100 km past the end of an aisle.
+def buried_docks(rng):
+    """No allowance helps these, which are in a rack, or 100 km past the end of an aisle."""
     for number in range(60):
-        (x, y), quarters = crossing(), rng.randrange(4)
+        (x, y), quarters = crossing(rng), rng.randrange(4)
         dx, dy = FORWARD[quarters]
         x, y = (x + PITCH // 2, y + PITCH // 2) if number % 2 else (x + dx * 10**8, y + dy * 10**8)
-        stations.append({"name": f"d{number}", "x": x, "y": y, "heading": HEADINGS[quarters], "stop_short": 10**9})
+        yield dock_at(f"d{number}", x, y, HEADINGS[quarters])
 
-    # Nor does it save the two stations that the first proposal cuts off.
-    stations += [{**station, "name": station["name"] + " or before", "stop_short": 10**9} for station in stations[:2]]
 
-    # These can be reached by stopping short. They're on the wall at an aisle's end, or on the face
-    # of a rack or of a proposed obstacle.
+def docks_on_walls(rng):
+    """These face the wall at an aisle's end, so they can be reached by stopping short."""
     for number in range(30):
-        (x, y), quarters = crossing(), rng.randrange(4)
-        x, y = [((SIDE + 1) * PITCH, y), (x, (SIDE + 1) * PITCH), (0, y), (x, 0)][quarters]
-        stations.append({"name": f"w{number}", "x": x, "y": y, "heading": HEADINGS[quarters], "stop_short": 10**9})
-    for number, rack in enumerate(rng.sample(racks, 30) + [proposal["obstacles"][0] for proposal in proposals]):
-        x, y = rack["west"], (rack["south"] + rack["north"]) // 2
-        stations.append({"name": f"f{number}", "x": x, "y": y, "heading": "east", "stop_short": 10**9})
+        (x, y), heading = crossing(rng), rng.choice(HEADINGS)
+        x, y = {"east": (WIDTH, y), "north": (x, WIDTH), "west": (0, y), "south": (x, 0)}[heading]
+        yield dock_at(f"w{number}", x, y, heading)
 
-    # This post is near enough to a station to keep a load from turning, but not from standing there.
-    x, y = stations[2]["x"] + 450, stations[2]["y"] + 450
-    proposals[1]["obstacles"].append(block(x, y, x, y))
 
+def docks_on_faces(obstacles):
+    """These are on each obstacle's west face, so they can be reached by stopping short."""
+    for number, obstacle in enumerate(obstacles):
+        yield dock_at(f"f{number}", obstacle["west"], (obstacle["south"] + obstacle["north"]) // 2, "east")
+
+
+def make_layout():
+    """A grid of racks, with stations and proposals that are placed to give each kind of line."""
+    rng = random.Random(1)
+    racks = list(uneven_racks(rng))
+    stations = [station_at(f"s{number}", *crossing(rng), rng.choice(HEADINGS)) for number in range(200)]
+
+    # The proposals are sure to harm three stations. A crate lies on one, and bars shut the next in.
+    # A post is near enough to the third to keep a load from turning, but not from standing there.
+    covered, barred, cramped = stations[:3]
+    crates = [square(covered["x"], covered["y"], 600)] + [square(*crossing(rng), 600) for _ in range(3)]
+    bars = list(bars_around(barred["x"], barred["y"]))
+    post = square(cramped["x"] + 450, cramped["y"] + 450, 0)
+    proposals = [
+        {"name": f"p{number}", "obstacles": [crate] + others}
+        for number, (crate, others) in enumerate(zip(crates, [bars, [post], [], []]))
+    ]
+
+    docks = [
+        *buried_docks(rng),
+        # Stopping short doesn't get the robot past a crate or a bar, so these are cut off too.
+        *(dock_at(station["name"] + " or before", *pose_at(station)) for station in [covered, barred]),
+        *docks_on_walls(rng),
+        *docks_on_faces(rng.sample(racks, 30) + crates),
+    ]
+
+    # Each load fits fewer of the aisles and crossings than the last, and has a twin that can't slide.
     loads = [
         {"name": "empty", "front": 500, "back": 500, "left": 400, "right": 400},
         {"name": "pallet", "front": 1200, "back": 500, "left": 600, "right": 550},
@@ -92,10 +116,10 @@ def make_layout():
     twins = [{**load, "name": load["name"] + " on wheels", "slides": False} for load in loads]
 
     return {
-        "floor": block(0, 0, (SIDE + 1) * PITCH, (SIDE + 1) * PITCH),
+        "floor": block(0, 0, WIDTH, WIDTH),
         "obstacles": racks,
         "start": {"x": 2500, "y": 2500, "heading": "east"},
-        "stations": stations,
+        "stations": stations + docks,
         "loads": loads + twins,
         "proposals": proposals,
     }
@@ -122,7 +146,7 @@ class Robot:
     """One load on the floor, with some proposed obstacles in place."""
 
     def __init__(self, layout, load, proposed):
-        self.slides = load.get("slides", True)
+        self.slides = slides(load)
         self.flooded, self.turned = defaultdict(list), defaultdict(list)
         self.start = pose_at(layout["start"])
         self.floor = tuple(layout["floor"][side] for side in SIDES)
@@ -337,6 +361,16 @@ def pose_at(place):
     return place["x"], place["y"], place["heading"]
 
 
+def slides(load):
+    return load.get("slides", True)
+
+
+def sliding_twin(layout, load):
+    """The load that has the same footprint, and slides."""
+    return next(other for other in layout["loads"]
+                if slides(other) and all(other[side] == load[side] for side in ["front", "back", "left", "right"]))
+
+
 def counted(count):
     return "1 station" if count == 1 else f"{count} stations"
 
@@ -434,19 +468,19 @@ def check_impacts(lines, layout, load, reached, proposed):
 
 
 def check_report(layout, report):
-    lines, reached = deque(report.split("\n")), []
-    for number, load in enumerate(layout["loads"]):
-        # A load that can't slide comes three after its twin that can.
-        by_sliding = [station for station, _ in reached[number - 3]] if number >= 3 else []
-        reached.append(check_load(lines, layout, load, by_sliding))
+    lines, reached = deque(report.split("\n")), {}
+    for load in layout["loads"]:
+        # The layout lists the loads that slide first, so their results are known by now.
+        twin_routes = [] if slides(load) else reached[sliding_twin(layout, load)["name"]]
+        reached[load["name"]] = check_load(lines, layout, load, [station for station, _ in twin_routes])
         expect_line(lines, "")
 
     changes = [(f"Proposal {proposal['name']}:", proposal["obstacles"]) for proposal in layout["proposals"]]
     changes.append(("All proposals together:", [each for _, added in changes for each in added]))
     for title, proposed in changes:
         expect_line(lines, title)
-        for load, routes in zip(layout["loads"], reached):
-            check_impacts(lines, layout, load, routes, proposed)
+        for load in layout["loads"]:
+            check_impacts(lines, layout, load, reached[load["name"]], proposed)
         expect_line(lines, "")
     assert not lines
 
