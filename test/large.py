@@ -143,11 +143,13 @@ def gaps(first, last, covers):
 
 
 class Robot:
-    """One load on the floor, with some proposed obstacles in place."""
+    """Where one load can stand, move and turn, with some proposed obstacles in place.
+
+    A pose is (x, y, heading), and a rectangle is (west, south, east, north).
+    """
 
     def __init__(self, layout, load, proposed):
         self.slides = slides(load)
-        self.flooded, self.turned = defaultdict(list), defaultdict(list)
         self.start = pose_at(layout["start"])
         self.floor = tuple(layout["floor"][side] for side in SIDES)
         self.racks = defaultdict(list)
@@ -224,11 +226,39 @@ class Robot:
             self.can_move(heading, x, y, to_x, to_y) if heading == to_heading else self.can_turn(x, y)
             for (x, y, heading), (to_x, to_y, to_heading) in zip(route, route[1:]))
 
+    def check_driven(self, route):
+        """The rules for a route without sliding, to a station that asks for a heading."""
+        steps = list(zip(route, route[1:]))
+        kinds = [before[2] == after[2] for before, after in steps]
+        assert all(a != b for a, b in zip(kinds, kinds[1:])), route
+        for (x, y, heading), (to_x, to_y, _) in steps[1:-1]:
+            quarters = HEADINGS.index(heading)
+            if [to_x - x, to_y - y, x - to_x, y - to_y][quarters] < 0:
+                assert not self.can_move(HEADINGS[quarters - 2], x, y, to_x, to_y), route
+
+
+class Flood:
+    """Tells whether a stop has no route.
+
+    Every move can be undone, so it floods from the stop, whose pocket is small, and looks for the start.
+    """
+
+    def __init__(self, robot):
+        self.robot = robot
+
+    def is_shut_off(self, stop):
+        pose = pose_at(stop)
+        return not (self.robot.fits(*self.robot.start) and self.robot.fits(*pose) and self.finds_start(pose))
+
+
+class SlidingFlood(Flood):
+    """Floods a patch at a time, for a robot that can slide."""
+
     @functools.lru_cache(maxsize=None)
     def cuts(self, column, row, heading):
         """The x and the y of each line in a cell where the robot may begin or cease to fit."""
         west, south = column * PITCH, row * PITCH
-        areas = self.forbidden(heading, (west, south, west + PITCH - 1, south + PITCH - 1))
+        areas = self.robot.forbidden(heading, (west, south, west + PITCH - 1, south + PITCH - 1))
         return (sorted([west, west + PITCH] + [cut for w, _, e, _ in areas for cut in (w, e + 1)]),
                 sorted([south, south + PITCH] + [cut for _, s, _, n in areas for cut in (s, n + 1)]))
 
@@ -255,106 +285,142 @@ class Robot:
     def turning_spots(self, patch):
         """The south end of each run of places to turn, in every millimeter-wide column."""
         west, south, east, north = patch
-        racks = self.near(*patch)
+        racks = self.robot.near(*patch)
 
         # What one rack blocks is convex, so the corners often settle it.
         for rack in racks:
-            if all(self.circle_touches(x, y, rack) for x in (west, east) for y in (south, north)):
+            if all(self.robot.circle_touches(x, y, rack) for x in (west, east) for y in (south, north)):
                 return
 
         for x in range(west, east + 1):
             blocked = []
             for w, s, e, n in racks:
-                spare = self.squared - max(w - x, x - e, 0) ** 2
+                spare = self.robot.squared - max(w - x, x - e, 0) ** 2
                 if spare >= 0:
                     blocked.append((s - math.isqrt(spare), n + math.isqrt(spare)))
             for y in [south] + [high + 1 for _, high in blocked if south <= high < north]:
                 if not any(low <= y <= high for low, high in blocked):
                     yield x, y
 
-    def is_shut_off(self, station):
-        """Every move can be undone, so this floods from the station, whose pocket is small."""
-        if not self.fits(*self.start):
-            return True
-        if not self.slides:
-            return self.is_shut_off_without_sliding(station)
-        pending, seen = deque([pose_at(station)]), set()
+    def finds_start(self, pose):
+        start_x, start_y, start_heading = self.robot.start
+        pending, seen = deque([pose]), set()
         while pending:
             x, y, heading = pending.popleft()
             patch = self.patch_at(x, y, heading)
-            if (patch, heading) in seen or not self.fits(x, y, heading):
+            if (patch, heading) in seen or not self.robot.fits(x, y, heading):
                 continue
             seen.add((patch, heading))
-            assert len(seen) < 5000, f"{station} is open to much of the floor"
-            if heading == self.start[2] and meets(patch, self.start[:2] * 2):
-                return False
+            assert len(seen) < 5000, f"{pose} is open to much of the floor"
+            if heading == start_heading and meets(patch, (start_x, start_y, start_x, start_y)):
+                return True
             pending.extend(self.neighbors(patch, heading))
             pending.extend((*spot, other) for spot in self.turning_spots(patch) for other in HEADINGS)
-        return True
+        return False
 
-    def lane_at(self, x, y, heading):
-        """All that the robot can drive along from a pose where it fits, as a thin rectangle."""
-        axis, lane = HEADINGS.index(heading) % 2, [x, y, x, y]
-        for end, sign in [(axis, -1), (axis + 2, 1)]:
-            stops = []
-            while not stops:
-                ahead = list(lane)
-                ahead[axis] = ahead[axis + 2] = lane[end]
-                ahead[end] = lane[end] = lane[end] + sign * PITCH
-                stops = [area[(end + 2) % 4] for area in self.forbidden(heading, ahead) if meets(ahead, area)]
-            lane[end] = (min if sign > 0 else max)(stops) - sign
-        return tuple(lane)
 
-    def is_shut_off_without_sliding(self, station):
-        """Floods from the station a lane at a time, and turns at every millimeter that allows it.
+def axis_of(heading):
+    return "x" if heading in ("east", "west") else "y"
 
-        Lanes that an earlier flood went through didn't lead to the start, so they're skipped.
-        """
-        pending = deque([[pose_at(station)]] if self.fits(*pose_at(station)) else [])
+
+def along(heading, rect):
+    """The rectangle's low and high ends, on the axis that the robot drives along."""
+    west, south, east, north = rect
+    return (west, east) if axis_of(heading) == "x" else (south, north)
+
+
+def across(heading, rect):
+    """The rectangle's low and high ends, on the other axis."""
+    west, south, east, north = rect
+    return (south, north) if axis_of(heading) == "x" else (west, east)
+
+
+def lane_rect(heading, line, first, last):
+    return (first, line, last, line) if axis_of(heading) == "x" else (line, first, line, last)
+
+
+def lane_pose(x, y, heading):
+    return (heading, y, x) if axis_of(heading) == "x" else (heading, x, y)
+
+
+class DrivingFlood(Flood):
+    """Floods a lane at a time, for a robot that can't slide, and turns at every millimeter that allows it.
+
+    Here a pose is a heading, a line and a place. If the robot faces east or west, its line is its y,
+    and its place on that line is its x. Otherwise they're the other way around. A lane is all the
+    places, from first to last, that it can drive to without turning.
+    """
+
+    def __init__(self, robot):
+        super().__init__(robot)
+
+        # What earlier floods went through didn't lead to the start, so later ones skip it.
+        self.flooded = defaultdict(list)  # The lanes, by heading and line.
+        self.turned = defaultdict(list)  # The runs of places to turn, by axis and line.
+
+    def finds_start(self, pose):
+        start_heading, start_line, start_place = lane_pose(*self.robot.start)
+        pending = deque([[lane_pose(*pose)]])
         while pending:
-            for x, y, heading in pending.popleft():
-                known = self.flooded[heading, y if heading in ("east", "west") else x]
-                if any(west <= x <= east and south <= y <= north for west, south, east, north in known):
+            for heading, line, place in pending.popleft():
+                known = self.flooded[heading, line]
+                if any(first <= place <= last for first, last in known):
                     continue
-                lane = self.lane_at(x, y, heading)
-                if heading == self.start[2] and meets(lane, self.start[:2] * 2):
+                first, last = self.lane_at(heading, line, place)
+                if (heading, line) == (start_heading, start_line) and first <= start_place <= last:
+                    # This flood's lanes do lead to the start, so the next one mustn't skip them.
                     self.flooded.clear()
                     self.turned.clear()
-                    return False
-                known.append(lane)
-                pending.append(self.turns_from(lane, heading))
-        return True
+                    return True
+                known.append((first, last))
+                pending.append(self.turns_from(heading, line, first, last))
+        return False
 
-    def turns_from(self, lane, heading):
-        """A pose in each lane that's one turn from this one, leaving out some that are known."""
-        quarters = HEADINGS.index(heading)
-        axis = quarters % 2
-        across, blocked = lane[1 - axis], []
-        for rack in self.near(*lane):
-            spare = self.squared - max(rack[1 - axis] - across, across - rack[3 - axis], 0) ** 2
+    def lane_at(self, heading, line, place):
+        """The first and last places of the lane through a pose where the robot fits."""
+        below = self.next_blocked(heading, line, place, -PITCH)
+        above = self.next_blocked(heading, line, place, PITCH)
+        return max(high for _, high in below) + 1, min(low for low, _ in above) - 1
+
+    def next_blocked(self, heading, line, place, step):
+        """Looks along the line a step at a time, for the nearest runs of places where the robot doesn't fit."""
+        while True:
+            path = lane_rect(heading, line, *sorted([place, place + step]))
+            if areas := [area for area in self.robot.forbidden(heading, path) if meets(path, area)]:
+                return [along(heading, area) for area in areas]
+            place += step
+
+    def turning_runs(self, heading, line, first, last):
+        """The lane's runs of places where the whole circle is clear."""
+        blocked = []
+        for rack in self.robot.near(*lane_rect(heading, line, first, last)):
+            (low, high), (low_line, high_line) = along(heading, rack), across(heading, rack)
+
+            # By Pythagoras, this is the square of how far beyond the rack's ends the circle still touches it.
+            spare = self.robot.squared - max(low_line - line, line - high_line, 0) ** 2
             if spare >= 0:
-                blocked.append((rack[axis] - math.isqrt(spare), rack[axis + 2] + math.isqrt(spare)))
+                blocked.append((low - math.isqrt(spare), high + math.isqrt(spare)))
+        return gaps(first, last, blocked)
 
-        for first, last in gaps(lane[axis], lane[axis + 2], blocked):
-            turns = [(first, quarters - 2)]
+    def turns_from(self, heading, line, first, last):
+        """A pose in each lane that's one turn from this one, leaving out some that are known."""
+        axis = axis_of(heading)
+        left, around, right = (HEADINGS[(HEADINGS.index(heading) + quarters) % 4] for quarters in (1, 2, 3))
+        for low, high in self.turning_runs(heading, line, first, last):
+            # A quarter turn that's a millimeter to the side of an earlier one leads into the same lanes.
+            earlier = [run for side in (-1, 0, 1) for run in self.turned[axis, line + side]]
+            self.turned[axis, line].append((low, high))
 
-            # A turn that's a millimeter to the side of an earlier one leads into the same lanes.
-            earlier = [run for side in (-1, 0, 1) for run in self.turned[axis, across + side]]
-            for low, high in gaps(first, last, earlier):
-                turns += [(place, quarters - by) for place in range(low, high + 1) for by in (1, 3)]
-            self.turned[axis, across].append((first, last))
-            for place, other in turns:
-                yield (place, across, HEADINGS[other]) if axis == 0 else (across, place, HEADINGS[other])
+            # A half turn stays on the line, so one place will do. A quarter turn swaps line and place.
+            yield around, line, low
+            for new_low, new_high in gaps(low, high, earlier):
+                for place in range(new_low, new_high + 1):
+                    yield right, place, line
+                    yield left, place, line
 
-    def check_driven(self, route):
-        """The rules for a route without sliding, to a station that asks for a heading."""
-        steps = list(zip(route, route[1:]))
-        kinds = [before[2] == after[2] for before, after in steps]
-        assert all(a != b for a, b in zip(kinds, kinds[1:])), route
-        for (x, y, heading), (to_x, to_y, _) in steps[1:-1]:
-            quarters = HEADINGS.index(heading)
-            if [to_x - x, to_y - y, x - to_x, y - to_y][quarters] < 0:
-                assert not self.can_move(HEADINGS[quarters - 2], x, y, to_x, to_y), route
+
+def flood_for(robot):
+    return SlidingFlood(robot) if robot.slides else DrivingFlood(robot)
 
 
 def pose_at(place):
@@ -384,13 +450,13 @@ def expect_line(lines, expected):
     assert line == expected, f"expected {expected!r}, but got {line!r}"
 
 
-def read_stop(line, robot, station):
+def read_stop(line, robot, flood, station):
     """Expects the line to give the nearest stop that isn't shut off, and returns it with its words."""
     said = re.search(r" (\d+) mm short", line)
     for short, stop in robot.stops(station):
         if short == (int(said[1]) if said else 0):
             return stop, short_words(short)
-        assert robot.is_shut_off(stop), (line, stop)
+        assert flood.is_shut_off(stop), (line, stop)
     raise AssertionError(f"{line!r} isn't an allowed stop")
 
 
@@ -419,9 +485,10 @@ def read_route(lines, indent, robot, station):
 def check_load(lines, layout, load, by_sliding):
     """Returns each reachable station, with its route."""
     robot, title, reached = Robot(layout, load, []), lines.popleft(), []
+    flood = flood_for(robot)
     for station in layout["stations"]:
         if lines[0].startswith(f"  {station['name']}: reachable"):
-            stop, short = read_stop(lines[0], robot, station)
+            stop, short = read_stop(lines[0], robot, flood, station)
             room = "room" if robot.can_turn(stop["x"], stop["y"]) else "no room"
             expect_line(lines, f"  {station['name']}: reachable{short}, with {room} to turn there")
             reached.append((station, read_route(lines, "    ", robot, stop)))
@@ -436,7 +503,7 @@ def check_load(lines, layout, load, by_sliding):
         else:
             reason = "doesn't fit there"
         expect_line(lines, f"  {station['name']}: unreachable, the load {reason}")
-        assert all(robot.is_shut_off(stop) for stop in stops), station
+        assert all(flood.is_shut_off(stop) for stop in stops), station
     manner = "" if robot.slides else " without sliding"
     assert title == f"Load {load['name']}: reaches {len(reached)} of {counted(len(layout['stations']))}{manner}"
     return reached
@@ -444,7 +511,7 @@ def check_load(lines, layout, load, by_sliding):
 
 def check_impacts(lines, layout, load, reached, proposed):
     robot, title, lost_count = Robot(layout, load, proposed), lines.popleft(), 0
-    today = Robot(layout, load, [])
+    flood, today = flood_for(robot), Robot(layout, load, [])
 
     def ending(before, after):
         is_lost = today.can_turn(*before[:2]) and not robot.can_turn(*after[:2])
@@ -457,10 +524,10 @@ def check_impacts(lines, layout, load, reached, proposed):
                 expect_line(lines, f"    {station['name']}: still reachable{short_words(short)}{lost}")
         elif lines[0] == f"    {station['name']}: cut off":
             lines.popleft()
-            assert all(robot.is_shut_off(stop) for _, stop in robot.stops(station)), station
+            assert all(flood.is_shut_off(stop) for _, stop in robot.stops(station)), station
             lost_count += 1
         else:
-            stop, short = read_stop(lines[0], robot, station)
+            stop, short = read_stop(lines[0], robot, flood, station)
             lost = ending(route[-1], pose_at(stop))
             expect_line(lines, f"    {station['name']}: still reachable{short}, by another route{lost}")
             read_route(lines, "      ", robot, stop)
@@ -498,5 +565,6 @@ check_report(layout, report)
 
 # A flood that found nothing would agree with any "unreachable", so try it where a route needs a turn.
 near_start = {"x": PITCH, "y": 2500, "heading": "north"}
-assert not Robot(layout, layout["loads"][2], []).is_shut_off(near_start)
-assert not Robot(layout, layout["loads"][-1], []).is_shut_off(near_start)
+pipes = next(load for load in layout["loads"] if load["name"] == "pipes on wheels")
+for load in [sliding_twin(layout, pipes), pipes]:
+    assert not flood_for(Robot(layout, load, [])).is_shut_off(near_start)
