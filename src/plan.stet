@@ -52,6 +52,11 @@ pub fn Plan.new(
   claim result.motion == motion, result.start == start
   claim result.trips.size == goals.size
   claim every i in 0..goals.size { result.trips[i].goal == goals[i] }
+  claim if Sliding.explore(room, footprint, start) returns sliding {
+    every trip in result.trips {
+      if trip.outcome is :unreachable(:only_by_sliding) { sliding.gets_to(trip.goal) }
+    }
+  }
 
   routes = routes_to(room, footprint, motion, start, goals)
 

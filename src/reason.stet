@@ -21,7 +21,9 @@ pub spec fn Reason.holds(
     :blocked_start => not can_start
     :blocked_station => can_start and not can_end
     :no_route => can_start and can_end and not is_reachable(room, footprint, :sliding, start, goal)
-    :only_by_sliding => motion is :driving_only  // `why_unreachable` claims the rest.
+
+    // That sliding gets there is claimed of the search, by `why_unreachable` and `Plan.new`.
+    :only_by_sliding => motion is :driving_only
   }
 }
 
