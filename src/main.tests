@@ -19,6 +19,15 @@ test "prints the example's report, from a file or from standard input" with scen
   })
 }
 
+const crates: Str = embed "../examples/crates.json"
+const crates_report: Str = embed "../examples/crates.txt"
+
+test "prints the report for the example of a proposal" with scenarios {
+  with_tool(() => {
+    expect run_command("", input: crates) == CommandResult { stdout: crates_report }
+  })
+}
+
 // Layouts, and the reports that the owner expects for them.
 const cases = embed "../test/cases/"
 
