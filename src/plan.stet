@@ -8,7 +8,7 @@ import ./goal { Goal, ends_nearest, is_reachable, leads_to }
 import ./reason { Reason, why_unreachable }
 import ./robot { Footprint, Motion, Pose }
 import ./room { Room }
-import ./route { can_follow, is_route, route_is_in_range }
+import ./route { can_follow, is_route }
 import ./sliding { Sliding }
 
 // A goal, and how the load gets there today, or why it doesn't.
@@ -100,7 +100,6 @@ fn can_turn_after(room: Room, footprint: Footprint, route: [Pose]) -> Bool {
   proved require route.size > 0, is_route(room, footprint, route[0], route)
   claim result == may_turn_after(room, footprint, route)
 
-  proof route_is_in_range(room, footprint, route)
   room.can_turn(Circle.around(footprint), route[route.size - 1].at)
 }
 
@@ -181,11 +180,7 @@ pub fn Plan.impacts(self, changed: Room) -> List<Impact> {
   // Many obstacles are in no route's way, so the room is explored only once a route is blocked.
   var search: Search? = none
   var found = List<Impact>()
-  for trip in @trips {
-    invariant if search is some(explored) { explored.is_for(changed, @footprint, @motion, @start) }
-
-    found.push(@impact_on(trip, changed, edit search))
-  }
+  for trip in @trips { found.push(@impact_on(trip, changed, edit search)) }
 
   found
 }

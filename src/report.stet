@@ -22,6 +22,7 @@ pub fn report(layout: Layout) -> Text {
     Plan.new(room, load.footprint(), load.motion(), layout.start.pose(), goals)
   })
 
+  // This ties all that's proved of a plan to the layout that was read.
   prove every i, load in layout.loads { is_plan_for(layout, load, plans[i]) }
 
   var sections = List<Text>()

@@ -10,7 +10,7 @@ import ./goal { Goal, check_route, ends_nearest, is_reachable, leads_to }
 import ./rect_index { RectIndex, z_order }
 import ./robot { Footprint, Pose }
 import ./room { Room }
-import ./route { are_waypoints, is_between, is_hop, is_route, is_step, never_slides, straightened }
+import ./route { are_waypoints, is_hop, is_route, is_step, straightened }
 import ./turning { turning_spot }
 
 pub type Sliding {
